@@ -1,0 +1,144 @@
+// What lies on one square of the seabed, and the few ways in which it can change.
+
+// Heights and thicknesses are whole numbers, so that nothing is lost to rounding. Sea level is 0.
+pub const meter = 100_000
+pub const centimeter = meter / 100
+
+// Each unit of lava leaves the vent with `fresh_heat`, and needs `setting_heat` to stay molten.
+pub const fresh_heat = 100
+pub const setting_heat = 20
+
+// Losing this much heat chills one unit of lava into its roof, however hot the rest is.
+const heat_per_crust = 1000
+
+pub type Amount = Int where it >= 0
+
+// The layers are listed from the bottom up. `rock` and `roof` are both hardened lava.
+pub type Column {
+  pub readonly seabed: Int,
+  pub readonly buried_ash: Amount = 0,
+  pub readonly rock: Amount = 0,
+  pub readonly lava: Amount = 0,
+  pub readonly roof: Amount = 0,
+  pub readonly loose_ash: Amount = 0,
+  pub readonly heat: Amount = 0,
+}
+  // Lava is never hotter than it erupted, and never stays molten without the heat to do so.
+  claim @lava * setting_heat <= @heat <= @lava * fresh_heat
+  claim if @lava == 0 { @roof == 0 }
+
+// Lava on its way from one place to another.
+pub type Melt { pub readonly lava: Amount, pub readonly heat: Amount }
+  claim @lava * setting_heat <= @heat <= @lava * fresh_heat
+
+pub fn Melt.fresh(lava: Amount) -> Melt { Melt { lava, heat: lava * fresh_heat } }
+
+pub fn Column.new(seabed: Int) -> Column { Column { seabed } }
+
+// ## Measuring
+
+pub fn Column.all_rock(self) -> Int { @rock + @roof }
+pub fn Column.all_ash(self) -> Int { @buried_ash + @loose_ash }
+pub fn Column.material(self) -> Int { @lava + @all_rock() + @all_ash() }
+pub fn Column.top(self) -> Int { @seabed + @material() }
+pub fn Column.is_underwater(self) -> Bool { @top() < 0 }
+
+// How high the lava here presses. A roof carries its own weight, so it's left out.
+pub fn Column.head(self) -> Int { @top() - @roof }
+
+// Whether lava here would lie below sea level, where water gets at it.
+pub fn Column.is_wet(self) -> Bool { @head() - @lava < 0 }
+
+// This runs from 0, for no lava or lava that's about to set, to 1000 for fresh lava.
+pub fn Column.warmth(self) -> Int {
+  if @lava == 0 { return 0 }
+  (@heat - @lava * setting_heat) * 1000 / (@lava * (fresh_heat - setting_heat))
+}
+
+// ## Lava
+
+// Lava buries any loose ash that it runs over.
+pub fn Column.add_lava(edit self, melt: Melt) {
+  @lava += melt.lava
+  @heat += melt.heat
+  @buried_ash += replace(edit @loose_ash, 0)
+}
+
+// Takes up to `most` of the lava, with its share of the heat.
+pub fn Column.take_lava(edit self, most: Amount) -> Melt {
+  claim result.lava == min(most, old @lava) and @lava == old @lava - result.lava
+  claim @heat == old @heat - result.heat
+  claim @all_rock() == old @all_rock() and @all_ash() == old @all_ash() and @seabed == old @seabed
+
+  lava = min(most, @lava)
+  heat = if lava == 0 { 0 } else { @heat * lava / @lava }
+  @lava -= lava
+  @heat -= heat
+  if @lava == 0 { @rock += replace(edit @roof, 0) }
+  Melt { lava, heat }
+}
+
+// Takes away up to `most` of the heat. The surface chills into a roof, and whatever the remaining
+// heat can't keep molten sets on the floor.
+pub fn Column.cool(edit self, most: Amount) {
+  spec heat_lost = min(most, old @heat)
+  spec hardened =
+    max(heat_lost / heat_per_crust, old @lava - (old @heat - heat_lost) / setting_heat)
+  claim @lava == old @lava - hardened
+  claim @heat == (if @lava == 0 { 0 } else { old @heat - heat_lost })
+  claim @all_rock() == old @all_rock() + hardened and @all_ash() == old @all_ash()
+
+  // Lava never hardens for nothing, and rock never melts.
+  claim @lava <= old @lava and (if most == 0 { identical(self, old self) })
+
+  lost = min(most, @heat)
+  crust = lost / heat_per_crust
+  molten = min(@lava - crust, (@heat - lost) / setting_heat)
+  @roof += crust
+  @rock += @lava - crust - molten
+  @lava = molten
+  @heat = if molten == 0 { 0 } else { @heat - lost }
+  if molten == 0 { @rock += replace(edit @roof, 0) }
+}
+
+// Lava that meets water loses all of its heat at once, and shatters.
+pub fn Column.quench(edit self) {
+  claim if old @is_wet() {
+    @lava == 0 and @loose_ash == old @loose_ash + old @lava and @all_rock() == old @all_rock()
+  } else {
+    identical(self, old self)
+  }
+
+  if not @is_wet() { return }
+  @break_roof()
+  @loose_ash += replace(edit @lava, 0)
+  @heat = 0
+}
+
+// The pieces sink to the floor, and leave the lava bare.
+pub fn Column.break_roof(edit self) { @rock += replace(edit @roof, 0) }
+
+// ## Ash
+
+pub fn Column.add_ash(edit self, ash: Amount) { @loose_ash += ash }
+
+// Takes up to `most` of the loose ash.
+pub fn Column.take_ash(edit self, most: Amount) -> Amount {
+  taken = min(most, @loose_ash)
+  @loose_ash -= taken
+  taken
+}
+
+// Wears up to `most` of the rock into loose ash. The ash below comes loose once all of the rock has
+// gone, and lava shields both.
+pub fn Column.grind(edit self, most: Amount) {
+  claim @material() == old @material() and 0 <= old @rock - @rock <= most
+  claim if @rock > 0 { @buried_ash == old @buried_ash }
+  claim if @lava > 0 { identical(self, old self) }
+
+  if @lava > 0 { return }
+  worn = min(most, @rock)
+  @rock -= worn
+  @loose_ash += worn
+  if @rock == 0 { @loose_ash += replace(edit @buried_ash, 0) }
+}
