@@ -1,0 +1,69 @@
+// All the columns of the map. Other modules decide what should move, but they can only move it
+// through these methods, so none of them can create or lose material.
+import ./column { Amount, Column, Melt }
+import ./grid { Cell }
+
+pub type Terrain { pub readonly columns: List<Column>, pub readonly erupted: Amount = 0 }
+  claim @columns.size == grid.cell_count
+  // Everything that has erupted is still here.
+  claim @columns.sum(material_in) == @erupted
+
+spec fn material_in(here: Column) -> Int {
+  here.lava + here.rock + here.roof + here.loose_ash + here.buried_ash
+}
+
+pub fn Terrain.new(seabed_at: fn(Cell) -> Int) -> Terrain {
+  claim result.erupted == 0
+
+  var columns = List<Column>()
+  for cell in 0..grid.cell_count { columns.push(Column(seabed_at(cell))) }
+  Terrain { columns }
+}
+
+// The jet keeps a roof from forming over the vent.
+pub fn Terrain.erupt(edit self, cell: Cell, lava: Amount) {
+  claim @erupted == old @erupted + lava
+
+  @columns[cell].add_lava(Melt.fresh(lava))
+  @columns[cell].break_roof()
+  @erupted += lava
+}
+
+pub fn Terrain.move_lava(edit self, from: Cell, to: Cell, most: Amount) {
+  // Moving takes lava's heat along, and hardens none of it.
+  claim @columns.sum(here => here.heat) == old @columns.sum(here => here.heat)
+  claim @columns.sum(here => here.lava) == old @columns.sum(here => here.lava)
+
+  melt = @columns[from].take_lava(most)
+  if melt.lava > 0 { @columns[to].add_lava(melt) }
+}
+
+pub fn Terrain.move_ash(edit self, from: Cell, to: Cell, most: Amount) {
+  ash = @columns[from].take_ash(most)
+  @columns[to].add_ash(ash)
+}
+
+pub fn Terrain.cool(edit self, cell: Cell, heat: Amount) { @columns[cell].cool(heat) }
+pub fn Terrain.quench(edit self, cell: Cell) { @columns[cell].quench() }
+pub fn Terrain.break_roof(edit self, cell: Cell) { @columns[cell].break_roof() }
+pub fn Terrain.grind(edit self, cell: Cell, most: Amount) { @columns[cell].grind(most) }
+
+// What has become of all that erupted, and how many cells are dry land.
+pub data Tally { lava: Int = 0, rock: Int = 0, ash: Int = 0, land: Int = 0 }
+
+pub fn Terrain.tally(self) -> Tally {
+  claim result.lava + result.rock + result.ash == @erupted
+  claim result.land == @columns.count(here => not here.is_underwater())
+
+  var tally = Tally {}
+  for cell, here in @columns {
+    invariant tally.lava + tally.rock + tally.ash == @columns[..cell].sum(material_in)
+
+    tally.lava += here.lava
+    tally.rock += here.all_rock()
+    tally.ash += here.all_ash()
+    if not here.is_underwater() { tally.land += 1 }
+  }
+
+  tally
+}
