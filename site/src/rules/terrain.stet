@@ -1,9 +1,17 @@
 // All the columns of the map. Other modules decide what should move, but they can only move it
 // through these methods, so none of them can create or lose material.
+import shading { noise, random, vec2 }
 import ./column { Amount, Column, Melt }
 import ./grid { Cell }
 
-pub type Terrain { pub readonly columns: List<Column>, pub readonly erupted: Amount = 0 }
+pub type Toughness = Int where 40 <= it <= 160
+
+// `toughness` is a percentage for each cell. Lava and waves both find the weak places first.
+pub type Terrain {
+  pub readonly columns: List<Column>,
+  pub readonly toughness: List<Toughness>,
+  pub readonly erupted: Amount = 0,
+}
   claim @columns.size == grid.cell_count
   // Everything that has erupted is still here.
   claim @columns.sum(material_in) == @erupted
@@ -17,7 +25,12 @@ pub fn Terrain.new(seabed_at: fn(Cell) -> Int) -> Terrain {
 
   var columns = List<Column>()
   for cell in 0..grid.cell_count { columns.push(Column(seabed_at(cell))) }
-  Terrain { columns }
+  Terrain { columns, toughness: List.filled_by(grid.cell_count, cell => toughness_at(cell)) }
+}
+
+fn toughness_at(cell: Cell) -> Toughness {
+  at = vec2(F32(grid.x_of(cell)), F32(grid.y_of(cell)))
+  (40 + noise(at / 8) * 45 + noise(at / 3) * 50 + random(cell) * 25).to_int_clamped(40, 160)
 }
 
 // The jet keeps a roof from forming over the vent.
