@@ -37,6 +37,13 @@ pub fn Column.new(seabed: Int) -> Column { Column { seabed } }
 
 // ## Measuring
 
+// Claims use these two, whose sums can't overflow.
+pub spec fn material_in(here: Column) -> Int {
+  here.lava + here.rock + here.roof + here.loose_ash + here.buried_ash
+}
+
+pub spec fn top_of(here: Column) -> Int { here.seabed + material_in(here) }
+
 pub fn Column.all_rock(self) -> Int { @rock + @roof }
 pub fn Column.all_ash(self) -> Int { @buried_ash + @loose_ash }
 pub fn Column.material(self) -> Int { @lava + @all_rock() + @all_ash() }

@@ -1,7 +1,7 @@
 // All the columns of the map. Other modules decide what should move, but they can only move it
 // through these methods, so none of them can create or lose material.
 import shading { noise, random, vec2 }
-import ./column { Amount, Column, Melt }
+import ./column { Amount, Column, Melt, material_in }
 import ./grid { Cell }
 
 pub type Toughness = Int where 40 <= it <= 160
@@ -15,10 +15,6 @@ pub type Terrain {
   claim @columns.size == grid.cell_count
   // Everything that has erupted is still here.
   claim @columns.sum(material_in) == @erupted
-
-spec fn material_in(here: Column) -> Int {
-  here.lava + here.rock + here.roof + here.loose_ash + here.buried_ash
-}
 
 pub fn Terrain.new(seabed_at: fn(Cell) -> Int) -> Terrain {
   claim result.erupted == 0

@@ -1,0 +1,107 @@
+// How the swell finds its way in from the ocean. Land casts a shadow, shoals wear the swell down,
+// and none reaches a lake.
+import ./column { Column, centimeter }
+import ./grid { Cell, width }
+import ./terrain { Terrain }
+
+pub const full_strength = 1000
+pub type Strength = Int where 0 <= it <= full_strength
+
+// The swell breaks, and loses strength, in water that's shallower than this.
+const breaking_depth = 150 * centimeter
+
+spec data Voyage { moves: Int }
+
+// Whether a boat could sail here from the rim of the map, without cutting a corner.
+pub spec fn is_open_sea(columns: [Column], cell: Int) -> Bool {
+  any voyage: Voyage { can_sail_to(columns, cell, voyage) }
+}
+
+spec fn can_sail_to(columns: [Column], cell: Int, voyage: Voyage) -> Bool {
+  decreases max(voyage.moves, 0)
+
+  if not (0 <= cell < grid.cell_count and cell < columns.size) { return false }
+  if column.top_of(columns[cell]) >= 0 { return false }
+  if grid.is_on_rim(cell) { return true }
+  if voyage.moves <= 0 { return false }
+  before = Voyage { moves: voyage.moves - 1 }
+  can_sail_to(columns, cell - 1, before)
+    or can_sail_to(columns, cell + 1, before)
+    or can_sail_to(columns, cell - width, before)
+    or can_sail_to(columns, cell + width, before)
+}
+
+// Water that's next to the open sea is open sea too.
+proof fn sail_on(columns: [Column], from: Int, to: Cell) {
+  require to < columns.size and column.top_of(columns[to]) < 0
+  require from == to - 1 or from == to + 1 or from == to - width or from == to + width
+  claim if is_open_sea(columns, from) { is_open_sea(columns, to) }
+
+  prove every voyage: Voyage {
+    if can_sail_to(columns, from, voyage) { is_open_sea(columns, to) }
+  } by {
+    prove can_sail_to(columns, to, Voyage { moves: max(voyage.moves, 0) + 1 })
+  }
+}
+
+pub spec fn keeps_to_open_sea(swell: [Strength], columns: [Column]) -> Bool {
+  swell.size == grid.cell_count and every cell in 0..grid.cell_count {
+    if swell[cell] > 0 { is_open_sea(columns, cell) }
+  }
+}
+
+// The swell's strength in each cell.
+pub fn over(terrain: Terrain) -> List<Strength> {
+  claim keeps_to_open_sea(result, terrain.columns)
+
+  var swell = List<Strength>.filled(grid.cell_count, 0)
+
+  // It runs in from the southwest.
+  for y in reverse 0..grid.height {
+    invariant keeps_to_open_sea(swell, terrain.columns)
+
+    for x in 0..width {
+      invariant keeps_to_open_sea(swell, terrain.columns)
+
+      raise(edit swell, terrain, y * width + x)
+    }
+  }
+
+  // Then it bends around into the lee.
+  for y in 0..grid.height {
+    invariant keeps_to_open_sea(swell, terrain.columns)
+
+    for x in reverse 0..width {
+      invariant keeps_to_open_sea(swell, terrain.columns)
+
+      if swell[y * width + x] < full_strength / 2 { raise(edit swell, terrain, y * width + x) }
+    }
+  }
+
+  swell
+}
+
+// Gives a cell the swell that its neighbors pass on to it.
+fn raise(edit swell: List<Strength>, terrain: Terrain, cell: Cell) {
+  proved require keeps_to_open_sea(swell, terrain.columns)
+  claim keeps_to_open_sea(swell, terrain.columns)
+
+  depth = -terrain.columns[cell].top()
+  if depth <= 0 { return }
+  if grid.is_on_rim(cell) {
+    prove can_sail_to(terrain.columns, cell, Voyage { moves: 0 })
+    swell[cell] = full_strength
+    return
+  }
+
+  proof sail_on(terrain.columns, cell - 1, cell)
+  proof sail_on(terrain.columns, cell + 1, cell)
+  proof sail_on(terrain.columns, cell - width, cell)
+  proof sail_on(terrain.columns, cell + width, cell)
+  (west, east) = (swell[cell - 1], swell[cell + 1])
+  (north, south) = (swell[cell - width], swell[cell + width])
+  kept = 1000 - 25 * max(breaking_depth - depth, 0) / breaking_depth
+  straight = (west * 4 + south * 3) * kept / 7000
+  bent = max(max(west, east), max(north, south)) * 96 / 100
+  swell[cell] = max(straight, bent)
+}
