@@ -1,7 +1,7 @@
 import ./column { meter }
 
 // A square ring of land, 10 cells out from the middle, with or without a gap in its west side.
-pub fn atoll(has_gap: Bool) -> Terrain {
+fn atoll(has_gap: Bool) -> Terrain {
   Terrain(cell => {
     out = max((grid.x_of(cell) - width / 2).abs(), (grid.y_of(cell) - grid.height / 2).abs())
     if out == 10 and not (has_gap and cell == grid.middle - 10) { meter } else { -2 * meter }
