@@ -1,0 +1,83 @@
+// The island through time: its vent, its calendar, and the order in which the rules take turns.
+import ./ash
+import ./column { centimeter }
+import ./grid { Cell }
+import ./lava { Flows, Splash }
+import ./seabed
+import ./swell { Strength }
+import ./terrain { Terrain }
+import ./waves
+
+pub const ticks_per_second = 60
+const lava_steps_per_tick = 4
+
+// What each of the vent's nine cells erupts in a step.
+const vent_flow = 33 * centimeter
+
+// Time slows to about a year a second for an eruption, and gathers pace again afterward.
+const days_per_year = 365
+const erupting_pace = 6
+const quiet_pace = 45
+
+// `splashes` are those of the last tick, and `ages` has how many years each cell has been dry land
+// with no lava on it.
+pub type Island {
+  pub readonly terrain: Terrain,
+  pub readonly swell: List<Strength>,
+  pub readonly ages: List<Size>,
+  pub readonly splashes: List<Splash> = [],
+  pub readonly year: Size = 0,
+  flows: Flows = Flows(),
+  days: Size = 0,
+  ticks: Size = 0,
+  quiet_ticks: Size = 0,
+  blasts: Size = 0,
+}
+
+pub fn Island.new() -> Island {
+  terrain = Terrain(seabed.height_at)
+  Island { swell: swell.over(terrain), terrain, ages: List.filled(grid.cell_count, 0) }
+}
+
+// `vent` is where lava is being fed, if it is.
+pub fn Island.tick(edit self, vent: Cell?) {
+  @ticks += 1
+  @quiet_ticks = if vent is none { @quiet_ticks + 1 } else { 0 }
+  @splashes.clear()
+  for _ in 0..lava_steps_per_tick { @step_lava(vent) }
+  for cell in @flows.molten { @ages[cell] = 0 }
+  ash.slump(edit @terrain, @ticks)
+
+  @days += min(erupting_pace + @quiet_ticks / 8, quiet_pace)
+  if @days >= days_per_year {
+    @days -= days_per_year
+    @pass_year()
+  }
+}
+
+fn Island.step_lava(edit self, vent: Cell?) {
+  if vent is some(cell) {
+    for k in 0..9 {
+      @flows.feed(edit @terrain, grid.shifted(cell, k % 3 - 1, k / 3 - 1), vent_flow)
+    }
+  }
+
+  for splash in @flows.step(edit @terrain) {
+    is_at_vent = vent is some(cell) and are_close(cell, splash.cell)
+    ash.throw(edit @terrain, splash, if is_at_vent { :at_vent } else { :at_shore }, @blasts)
+    @blasts += 1
+    @splashes.push(splash)
+  }
+}
+
+fn are_close(a: Cell, b: Cell) -> Bool {
+  (grid.x_of(a) - grid.x_of(b)).abs() <= 2 and (grid.y_of(a) - grid.y_of(b)).abs() <= 2
+}
+
+fn Island.pass_year(edit self) {
+  @swell = waves.erode(edit @terrain, @year)
+  @year += 1
+  for cell, here in @terrain.columns {
+    @ages[cell] = if here.is_underwater() { 0 } else { @ages[cell] + 1 }
+  }
+}
