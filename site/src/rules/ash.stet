@@ -16,7 +16,7 @@ const wet_slope = 45 * centimeter
 // How far a steam blast throws ash, in cells, and how many parts in a thousand it throws. What it
 // leaves behind fills the water in, and so ends the blasts.
 pub table Blast | nearest: F32 | farthest: F32 | thrown: Int {
-  at_vent       | 5            | 30            | 999
+  at_vent       | 5.5          | 30            | 996
   at_shore      | 1            | 12            | 700
 }
 

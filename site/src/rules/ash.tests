@@ -15,7 +15,7 @@ test "blasts build a ring that's higher downwind" {
 
   north = terrain.columns[..grid.middle - grid.width / 2].sum(here => here.loose_ash)
   south = terrain.columns[grid.middle + grid.width / 2..].sum(here => here.loose_ash)
-  expect terrain.columns[grid.middle].loose_ash == meter / 2
+  expect terrain.columns[grid.middle].loose_ash == 2 * meter
 
   // The wind sends about three throws north for every two that go south.
   expect north > south * 4 / 3 and south > 50 * meter

@@ -22,13 +22,13 @@ test "a long eruption leaves an island of rock, which dwindles for centuries and
   var island = Island()
   run(edit island, 20, grid.middle)
   var areas: List<Int> = [island.terrain.tally().land]
-  for century in 1..=12 {
+  for century in 1..=16 {
     while island.year < century * 100 { island.tick(none) }
     areas.push(island.terrain.tally().land)
   }
 
   expect areas[0] > areas[1] > areas[2] > areas[3] > areas[0] / 10
-  expect areas[12] == 0 and island.terrain.erupted == 20 * 60 * 4 * 9 * vent_flow
+  expect areas[16] == 0 and island.terrain.erupted == 20 * 60 * 4 * 9 * vent_flow
 }
 
 test "a vent can be fed in any corner of the map" {

@@ -9,8 +9,8 @@ import ./terrain { Terrain }
 pub const wave_base = 7 * meter
 
 // What a full swell can take from a cell in a year.
-const ash_per_year = 120 * centimeter
-const rock_per_year = 12 * centimeter
+const ash_per_year = 40 * centimeter
+const rock_per_year = 9 * centimeter
 
 // Waves churn through loose ash that is thinner than this, and reach the rock.
 const blanket = 30 * centimeter

@@ -20,8 +20,10 @@ test "the sea soon takes an island of ash, but not one of the same size that's c
   pile(edit capped, 4, 3 * meter, false)
   pile(edit capped, 4, 3 * meter, true)
   expect loose.tally().land == 81 and capped.tally().land == 81
-  expect after_years(loose, 25).tally().land == 0
-  expect after_years(capped, 25).tally().land > 55
+  expect after_years(loose, 50).tally().land == 0
+
+  // In that time, the rock loses no more than its outermost ring of cells.
+  expect after_years(capped, 50).tally().land >= 7 * 7
   expect after_years(capped, 300).tally().land == 0
 }
 

@@ -1,0 +1,81 @@
+import test_tabs { BrowserTab, TestColor, css, open_blank_tab, open_tab, wait }
+
+with test_tabs
+
+// At this size a cell is 4 pixels across, and the middle of the map is at (300, 200).
+fn open_sea() -> BrowserTab {
+  tab = open_blank_tab()
+  tab.add_gpu()
+  tab.resize(600, 400)
+  tab.set_frame_rate(10)
+  tab.visit("/")
+  watch(tab, 200ms)
+  tab
+}
+
+// Lets time pass, and then draws a frame. A GPU in software is too slow to draw them all.
+fn watch(tab: BrowserTab, time: Duration) {
+  tab.set_gpu_drawing(false)
+  wait(time)
+  tab.set_gpu_drawing(true)
+  wait(100ms)
+}
+
+fn press(tab: BrowserTab, x: F64, y: F64) {
+  tab.point_at(css("#sea"), x, y)
+  tab.pointer_down()
+}
+
+// The colors at 7 by 7 points around x and y, which are `gap` pixels apart.
+fn colors_around(tab: BrowserTab, x: Int, y: Int, gap: Int) -> List<TestColor> {
+  List.filled_by(
+    49,
+    k => tab.color_at(css("#sea"), F64(x + (k % 7 - 3) * gap), F64(y + (k / 7 - 3) * gap)),
+  )
+}
+
+fn is_water(color: TestColor) -> Bool { color.b > color.r + 15 }
+fn is_shallows(color: TestColor) -> Bool { is_water(color) and color.g > 110 }
+fn is_deep(color: TestColor) -> Bool { color.b > color.g + 15 and color.g < 90 }
+fn is_ash(color: TestColor) -> Bool { color.r > color.g > color.b > 50 and color.r < color.b + 70 }
+fn is_rock(color: TestColor) -> Bool { color.g < 100 and (color.r - color.b).abs() < 25 }
+fn is_glowing(color: TestColor) -> Bool { color.r > 190 and color.r > color.b + 90 }
+fn is_white(color: TestColor) -> Bool { color.r > 180 and color.g > 180 and color.b > 180 }
+
+test "a browser with no GPU is told what's missing" {
+  expect open_tab("/").is_visible("This page needs WebGPU.")
+}
+
+test "a press raises an island of ash under the pointer, and the surf takes it away" {
+  set_time_limit(120s)
+  tab = open_sea()
+  expect colors_around(tab, 200, 160, 4).count(is_shallows) > 40
+  expect colors_around(tab, 20, 20, 4).count(is_deep) > 40
+
+  press(tab, 200.0, 160.0)
+  watch(tab, 3s)
+  tab.pointer_up()
+  watch(tab, 2s)
+  expect colors_around(tab, 200, 160, 8).count(is_ash) > 8
+  expect colors_around(tab, 200, 160, 9).any(is_white)
+  expect not colors_around(tab, 400, 240, 8).any(is_ash)
+
+  watch(tab, 12s)
+  expect colors_around(tab, 200, 160, 8).count(is_water) > 45
+}
+
+test "a long press makes lava glow under a dark sky, and it cools to rock" {
+  set_time_limit(120s)
+  tab = open_sea()
+  by_day = tab.color_at(css("#sea"), 200.0, 250.0)
+  press(tab, 340.0, 180.0)
+  watch(tab, 12s)
+  expect is_glowing(tab.color_at(css("#sea"), 340.0, 180.0))
+  expect colors_around(tab, 340, 180, 14).count(is_glowing) > 5
+  expect tab.color_at(css("#sea"), 200.0, 250.0).g < by_day.g - 30
+
+  tab.pointer_up()
+  watch(tab, 10s)
+  cooled = colors_around(tab, 340, 180, 10)
+  expect not cooled.any(is_glowing) and cooled.count(is_rock) > 25
+}
