@@ -79,3 +79,12 @@ test "a long press makes lava glow under a dark sky, and it cools to rock" {
   cooled = colors_around(tab, 340, 180, 10)
   expect not cooled.any(is_glowing) and cooled.count(is_rock) > 25
 }
+
+test "a vent in deep water sends sparks up and steam downwind" {
+  tab = open_sea()
+  press(tab, 50.0, 370.0)
+  watch(tab, 2s)
+  expect colors_around(tab, 50, 360, 3).any(is_glowing)
+  expect colors_around(tab, 75, 350, 3).count(color => color.r > 70) > 40
+  expect colors_around(tab, 12, 390, 3).count(is_deep) > 40
+}

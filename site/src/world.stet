@@ -7,9 +7,9 @@ import ./picture/fire
 import ./picture/land
 import ./picture/light { Sky }
 import ./picture/maps { Maps, Spot }
+import ./picture/plume { Plume }
 import ./picture/sea
-import ./picture/survey { Survey, map_size }
-import ./rules/grid
+import ./picture/survey { Survey, cell_at, map_size }
 import ./rules/island { Island }
 
 pub const tick_seconds = 1.0 / island.ticks_per_second
@@ -23,7 +23,12 @@ pub fn camera(aspect: F32) -> Camera2d {
   Camera2d { top_left: (map_size - size) / 2, size }
 }
 
-pub type World { pub readonly island: Island = Island(), time: F64 = 0.0, gloom: F32 = 0 }
+pub type World {
+  pub readonly island: Island = Island(),
+  plume: Plume = Plume(),
+  time: F64 = 0.0,
+  gloom: F32 = 0,
+}
 
 pub fn World.new() -> World { World {} }
 
@@ -31,7 +36,9 @@ pub fn World.new() -> World { World {} }
 pub fn World.tick(edit self, pressed: Vec2?) {
   @time += tick_seconds
   @gloom = saturate(@gloom + F32(tick_seconds) / (if pressed is none { -8 } else { 5 }))
-  @island.tick(pressed.map(at => grid.nearest(at.x.to_int_clamped(), at.y.to_int_clamped())))
+  vent = pressed.map(cell_at)
+  @island.tick(vent)
+  @plume.tick(@island, vent, F32(tick_seconds))
 }
 
 pub fn World.draw(self, canvas: HTMLCanvasElement, survey: Survey) {
@@ -42,6 +49,7 @@ pub fn World.draw(self, canvas: HTMLCanvasElement, survey: Survey) {
   scene = frame.render_to_texture(frame.width, frame.height, transparent, (edit pass) => {
     pass.camera = view
     pass.fill(pixel => surface(maps.spot(pixel.position_2d()), sky))
+    @plume.draw(edit pass, sky)
   })
 
   halo = bloom.halo(edit frame, scene)

@@ -9,6 +9,9 @@ import ../rules/swell { full_strength }
 
 pub const map_size: Vec2 = vec2(grid.width, grid.height)
 
+pub fn center_of(cell: grid.Cell) -> Vec2 { vec2(F32(grid.x_of(cell)), F32(grid.y_of(cell))) + 0.5 }
+pub fn cell_at(at: Vec2) -> grid.Cell { grid.nearest(at.x.to_int_clamped(), at.y.to_int_clamped()) }
+
 // No light comes back from deeper than this.
 const deepest = 24
 
