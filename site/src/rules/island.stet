@@ -1,5 +1,6 @@
 // The island through time: its vent, its calendar, and the order in which the rules take turns.
 import ./ash
+import ./coast { Coast }
 import ./column { centimeter }
 import ./grid { Cell }
 import ./lava { Flows, Splash }
@@ -27,24 +28,41 @@ pub type Island {
   pub readonly ages: List<Size>,
   pub readonly splashes: List<Splash> = [],
   pub readonly year: Size = 0,
+  pub readonly coasts: List<Coast> = [],
   flows: Flows = Flows(),
   days: Size = 0,
   ticks: Size = 0,
   quiet_ticks: Size = 0,
   blasts: Size = 0,
 }
+  // The chart has one coast for each century that has passed, in order.
+  claim @coasts.size == @year / 100
+  claim every k in 0..@coasts.size { @coasts[k].year == (k + 1) * 100 }
 
 pub fn Island.new() -> Island {
   terrain = Terrain(seabed.height_at)
   Island { swell: swell.over(terrain), terrain, ages: List.filled(grid.cell_count, 0) }
 }
 
+spec fn fed_by(vent: Cell?) -> Int {
+  if vent is none { 0 } else { 9 * vent_flow }
+}
+
 // `vent` is where lava is being fed, if it is.
 pub fn Island.tick(edit self, vent: Cell?) {
+  // Material arrives only while the vent is fed, and a charted coast is never changed.
+  claim @terrain.erupted == old @terrain.erupted + lava_steps_per_tick * fed_by(vent)
+  claim @coasts.starts_with(old @coasts)
+
   @ticks += 1
   @quiet_ticks = if vent is none { @quiet_ticks + 1 } else { 0 }
   @splashes.clear()
-  for _ in 0..lava_steps_per_tick { @step_lava(vent) }
+  for step in 0..lava_steps_per_tick {
+    invariant @terrain.erupted == old @terrain.erupted + step * fed_by(vent)
+
+    @step_lava(vent)
+  }
+
   for cell in @flows.molten { @ages[cell] = 0 }
   ash.slump(edit @terrain, @ticks)
 
@@ -56,8 +74,12 @@ pub fn Island.tick(edit self, vent: Cell?) {
 }
 
 fn Island.step_lava(edit self, vent: Cell?) {
+  claim @terrain.erupted == old @terrain.erupted + fed_by(vent)
+
   if vent is some(cell) {
     for k in 0..9 {
+      invariant @terrain.erupted == old @terrain.erupted + k * vent_flow
+
       @flows.feed(edit @terrain, grid.shifted(cell, k % 3 - 1, k / 3 - 1), vent_flow)
     }
   }
@@ -77,6 +99,7 @@ fn are_close(a: Cell, b: Cell) -> Bool {
 fn Island.pass_year(edit self) {
   @swell = waves.erode(edit @terrain, @year)
   @year += 1
+  if @year % 100 == 0 { @coasts.push(coast.chart(@terrain, @year)) }
   for cell, here in @terrain.columns {
     @ages[cell] = if here.is_underwater() { 0 } else { @ages[cell] + 1 }
   }

@@ -27,6 +27,7 @@ test "a long eruption leaves an island of rock, which dwindles for centuries and
     areas.push(island.terrain.tally().land)
   }
 
+  expect island.coasts.map(charted => charted.land) == areas[1..]
   expect areas[0] > areas[1] > areas[2] > areas[3] > areas[0] / 10
   expect areas[16] == 0 and island.terrain.erupted == 20 * 60 * 4 * 9 * vent_flow
 }
