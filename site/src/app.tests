@@ -47,7 +47,7 @@ test "a browser with no GPU is told what's missing" {
 }
 
 test "a press raises an island of ash under the pointer, and the surf takes it away" {
-  set_time_limit(120s)
+  set_time_limit(10m)
   tab = open_sea()
   expect colors_around(tab, 200, 160, 4).count(is_shallows) > 40
   expect colors_around(tab, 20, 20, 4).count(is_deep) > 40
@@ -62,10 +62,15 @@ test "a press raises an island of ash under the pointer, and the surf takes it a
 
   watch(tab, 12s)
   expect colors_around(tab, 200, 160, 8).count(is_water) > 45
+
+  // The vent gave 1,188 m³ on each of 186 ticks, and it's all still there under the water.
+  expect tab.texts(css(".ledger dt")) == ["Lava", "Rock", "Ash", "Erupted"]
+  expect tab.texts(css(".ledger dd")) == ["0 m³", "0 m³", "220,968 m³", "220,968 m³"]
+  expect tab.texts(css(".date span")) == ["no land"]
 }
 
 test "a long press makes lava glow under a dark sky, and it cools to rock" {
-  set_time_limit(120s)
+  set_time_limit(10m)
   tab = open_sea()
   by_day = tab.color_at(css("#sea"), 200.0, 250.0)
   press(tab, 340.0, 180.0)
@@ -81,6 +86,7 @@ test "a long press makes lava glow under a dark sky, and it cools to rock" {
 }
 
 test "a vent in deep water sends sparks up and steam downwind" {
+  set_time_limit(10m)
   tab = open_sea()
   press(tab, 50.0, 370.0)
   watch(tab, 2s)

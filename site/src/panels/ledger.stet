@@ -1,0 +1,26 @@
+// The year, the size of the island, and what has become of everything that erupted.
+import ../session
+import ./units
+
+pub view Ledger() {
+  tally = session.tally
+  <header>
+    <h1>"An Island for a While"</h1>
+    <p class="date"><b>"Year {session.today.year}"</b><span>{units.area(tally.land)}</span></p>
+    <div class="shares" aria-hidden="true">
+      <i class="lava" style.flex-grow="{tally.lava}"></i>
+      <i class="rock" style.flex-grow="{tally.rock}"></i>
+      <i class="ash" style.flex-grow="{tally.ash}"></i>
+    </div>
+    <dl class="ledger">
+      <dt class="lava">"Lava"</dt>
+      <dd>{units.volume(tally.lava)}</dd>
+      <dt class="rock">"Rock"</dt>
+      <dd>{units.volume(tally.rock)}</dd>
+      <dt class="ash">"Ash"</dt>
+      <dd>{units.volume(tally.ash)}</dd>
+      <dt>"Erupted"</dt>
+      <dd>{units.volume(session.erupted)}</dd>
+    </dl>
+  </header>
+}
