@@ -1,7 +1,7 @@
 @import "stet/look";
 @palette { color: #f08a3c; gray: cool }
 
-:root { --font-heading: "Iowan Old Style", Palatino, Georgia, serif; --edge: clamp(0.6rem, 1.8vw, 1.5rem); --glass: #041526c0; }
+:root { --font-heading: "Iowan Old Style", Palatino, Georgia, serif; --edge: clamp(0.6rem, 1.8vw, 1.5rem); --chart-width: clamp(8rem, 19vw, 19rem); --glass: #041526c0; }
 html, body { height: 100%; overflow: hidden; color: #f4f7f8; background: #05294a; }
 
 /* A long press feeds the vent, so it mustn't select text or scroll the page. */

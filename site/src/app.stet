@@ -1,5 +1,6 @@
 // The page: the sea fills the window, and the panels float over its corners.
 import browser
+import ./panels/chart { Chart }
 import ./panels/ledger { Ledger }
 import ./session
 
@@ -17,6 +18,7 @@ view Page() {
       on.contextmenu={if event.touch { event.prevent_default() }}
     ></canvas>
     <Ledger/>
+    <Chart/>
     if session.has_gpu == false { <p class="notice" role="alert">"This page needs WebGPU."</p> }
   </main>
 }

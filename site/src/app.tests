@@ -94,3 +94,31 @@ test "a vent in deep water sends sparks up and steam downwind" {
   expect colors_around(tab, 75, 350, 3).count(color => color.r > 70) > 40
   expect colors_around(tab, 12, 390, 3).count(is_deep) > 40
 }
+
+fn hectares(text: Str) -> F64 {
+  text.strip_suffix(" hectares")?.to_float() else panic("that isn't an area")
+}
+
+test "the chart keeps each century's coast as the island dwindles" {
+  set_time_limit(10m)
+  tab = open_sea()
+  press(tab, 300.0, 200.0)
+  watch(tab, 11s)
+  tab.pointer_up()
+  watch(tab, 16s)
+  first = tab.attribute(css(".corner .outline"), "d")
+  watch(tab, 14s)
+
+  tab.click("Open the chart")
+  expect tab.texts(css(".centuries b")) == ["Today", "Year 200", "Year 100"]
+  expect tab.texts(css(".atlas .year")) == ["100", "200"]
+  areas = tab.texts(css(".centuries small")).map(text => hectares(text))
+  expect areas[0] <= areas[1] < areas[2]
+  outlines = tab.bounding_boxes(css(".atlas .outline"))
+  expect outlines[0].width > outlines[1].width > 20.0
+
+  expect tab.attribute(css(".atlas .land"), "d") != first
+  tab.click(css(".centuries button", showing: "Year 100"))
+  expect tab.attribute(css(".atlas .land"), "d") == first
+  expect tab.texts(css(".atlas .year")) == ["100"]
+}

@@ -27,8 +27,14 @@ pub var coasts: List<Coast> = []
 
 pub fn draw_sea_on(canvas: HTMLCanvasElement) { @sea_canvas = canvas }
 
-pub fn press(event: PointerEvent) { if event.button == 0 { @pressed = place_of(event) } }
-pub fn move(event: PointerEvent) { if @pressed is not none { @pressed = place_of(event) } }
+pub fn press(event: PointerEvent) {
+  if event.button == 0 { @pressed = place_of(event) }
+}
+
+pub fn move(event: PointerEvent) {
+  if @pressed is not none { @pressed = place_of(event) }
+}
+
 pub fn release() { @pressed = none }
 
 fn place_of(event: PointerEvent) -> Vec2 {

@@ -4,6 +4,7 @@ import ./units
 
 pub view Ledger() {
   tally = session.tally
+
   <header>
     <h1>"An Island for a While"</h1>
     <p class="date"><b>"Year {session.today.year}"</b><span>{units.area(tally.land)}</span></p>

@@ -25,8 +25,8 @@ pub fn color(spot: Spot, sky: Sky) -> Rgb {
   tilt = slope.x + slope.y
   sheen = sky.ambient * rgb(0.3, 0.8, 1) * (smoothstep(-0.2, 0.9, slope.dot(wind)) * 0.11)
   glint =
-    smoothstep(0.35, 0.7, tilt) * smoothstep(0.72, 0.95, noise(spot.at.rotate(wind) * 4 + sky.time))
-  lit = water * light * (1 + tilt * 0.25) + sheen + sun * (glint * 0.5)
+    smoothstep(0.4, 0.9, tilt) * smoothstep(0.72, 0.95, noise(spot.at.rotate(wind) * 4 + sky.time))
+  lit = water * light * (1 + tilt * 0.25) + sheen + sun * (glint * 0.35)
   mirrored = firelight * (spot.firelight * (0.1 + smoothstep(-0.2, 0.5, tilt) * 0.25))
   (lit + mirrored).mix(light * 0.85, foam(spot, sky.time))
 }
