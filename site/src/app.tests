@@ -40,6 +40,7 @@ fn is_deep(color: TestColor) -> Bool { color.b > color.g + 15 and color.g < 90 }
 fn is_ash(color: TestColor) -> Bool { color.r > color.g > color.b > 50 and color.r < color.b + 70 }
 fn is_rock(color: TestColor) -> Bool { color.g < 100 and (color.r - color.b).abs() < 25 }
 fn is_glowing(color: TestColor) -> Bool { color.r > 190 and color.r > color.b + 90 }
+fn is_green(color: TestColor) -> Bool { color.g > color.r and color.g > color.b + 30 }
 fn is_white(color: TestColor) -> Bool { color.r > 180 and color.g > 180 and color.b > 180 }
 
 test "a browser with no GPU is told what's missing" {
@@ -69,7 +70,7 @@ test "a press raises an island of ash under the pointer, and the surf takes it a
   expect tab.texts(css(".date span")) == ["no land"]
 }
 
-test "a long press makes lava glow under a dark sky, and it cools to rock" {
+test "a long press makes lava glow in the dark, and then come rock, moss and gulls" {
   set_time_limit(10m)
   tab = open_sea()
   by_day = tab.color_at(css("#sea"), 200.0, 250.0)
@@ -83,6 +84,13 @@ test "a long press makes lava glow under a dark sky, and it cools to rock" {
   watch(tab, 10s)
   cooled = colors_around(tab, 340, 180, 10)
   expect not cooled.any(is_glowing) and cooled.count(is_rock) > 25
+
+  // Surf doesn't reach the middle of the island, so anything white there is a gull.
+  watch(tab, 12s)
+  inland = List
+    .filled_by(9, k => colors_around(tab, 319 + k % 3 * 21, 159 + k / 3 * 21, 3))
+    .flat_map(patch => patch)
+  expect inland.count(is_green) > 100 and 0 < inland.count(is_white) < 30
 }
 
 test "a vent in deep water sends sparks up and steam downwind" {

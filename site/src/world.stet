@@ -4,6 +4,7 @@ import graphics { Frame }
 import shading { Camera2d, Rgb, Vec2, black, saturate, smoothstep, sqrt, transparent, vec2 }
 import ./picture/bloom
 import ./picture/fire
+import ./picture/gulls { Flock }
 import ./picture/land
 import ./picture/light { Sky }
 import ./picture/maps { Maps, Spot }
@@ -26,6 +27,7 @@ pub fn camera(aspect: F32) -> Camera2d {
 pub type World {
   pub readonly island: Island = Island(),
   plume: Plume = Plume(),
+  flock: Flock = Flock(),
   time: F64 = 0.0,
   gloom: F32 = 0,
 }
@@ -39,6 +41,7 @@ pub fn World.tick(edit self, pressed: Vec2?) {
   vent = pressed.map(cell_at)
   @island.tick(vent)
   @plume.tick(@island, vent, F32(tick_seconds))
+  @flock.tick(@island, vent is not none, F32(tick_seconds))
 }
 
 pub fn World.draw(self, canvas: HTMLCanvasElement, survey: Survey) {
@@ -49,6 +52,7 @@ pub fn World.draw(self, canvas: HTMLCanvasElement, survey: Survey) {
   scene = frame.render_to_texture(frame.width, frame.height, transparent, (edit pass) => {
     pass.camera = view
     pass.fill(pixel => surface(maps.spot(pixel.position_2d()), sky))
+    @flock.draw(edit pass, sky)
     @plume.draw(edit pass, sky)
   })
 
