@@ -1,6 +1,7 @@
 // The page: the sea fills the window, and the panels float over its corners.
 import browser
 import ./panels/chart { Chart }
+import ./panels/controls { Controls }
 import ./panels/ledger { Ledger }
 import ./session
 
@@ -9,15 +10,24 @@ view Page() {
     <canvas
       id="sea"
       role="img"
-      aria-label="A shallow sea, seen from above. Hold the pointer down to feed a volcanic vent."
+      aria-label="A shallow sea, seen from above. Hold the pointer or Space down to feed a vent."
       on.mount={session.draw_sea_on(element)}
-      on.pointerdown={session.press(event)}
-      on.pointermove={session.move(event)}
+      tabindex="0"
+      on.keydown.space={session.press()}
+      on.keyup={if event.key == " " { session.release() }}
+      on.blur={session.release()}
+      on.pointerdown={
+        session.point(event)
+        if event.button == 0 { session.press() }
+      }
+      on.pointermove={session.point(event)}
+      on.pointerleave={session.stop_pointing()}
       on.pointerup={session.release()}
       on.pointercancel={session.release()}
       on.contextmenu={if event.touch { event.prevent_default() }}
     ></canvas>
     <Ledger/>
+    <Controls/>
     <Chart/>
     if session.has_gpu == false { <p class="notice" role="alert">"This page needs WebGPU."</p> }
   </main>

@@ -3,13 +3,20 @@ import test_tabs { BrowserTab, TestColor, css, open_blank_tab, open_tab, wait }
 with test_tabs
 
 // At this size a cell is 4 pixels across, and the middle of the map is at (300, 200).
-fn open_sea() -> BrowserTab {
+fn open_page() -> BrowserTab {
   tab = open_blank_tab()
   tab.add_gpu()
   tab.resize(600, 400)
   tab.set_frame_rate(10)
   tab.visit("/")
   watch(tab, 200ms)
+  tab
+}
+
+fn open_sea() -> BrowserTab {
+  tab = open_page()
+  tab.click("Empty the sea")
+  watch(tab, 300ms)
   tab
 }
 
@@ -68,6 +75,7 @@ test "a press raises an island of ash under the pointer, and the surf takes it a
   expect tab.texts(css(".ledger dt")) == ["Lava", "Rock", "Ash", "Erupted"]
   expect tab.texts(css(".ledger dd")) == ["0 m³", "0 m³", "220,968 m³", "220,968 m³"]
   expect tab.texts(css(".date span")) == ["no land"]
+  expect tab.is_visible("The sea has it all. Hold longer, since rock outlasts ash.")
 }
 
 test "a long press makes lava glow in the dark, and then come rock, moss and gulls" {
@@ -129,4 +137,52 @@ test "the chart keeps each century's coast as the island dwindles" {
   tab.click(css(".centuries button", showing: "Year 100"))
   expect tab.attribute(css(".atlas .land"), "d") == first
   expect tab.texts(css(".atlas .year")) == ["100"]
+}
+
+fn erupted(tab: BrowserTab) -> Text { tab.texts(css(".ledger dd"))[3] }
+
+test "the page opens on an eruption, which goes on until the viewer takes over" {
+  set_time_limit(10m)
+  tab = open_page()
+  expect tab.is_visible("Press and hold on the shallows to feed a vent.")
+  expect colors_around(tab, 300, 200, 9).count(is_ash) > 5
+
+  // A tap adds a quarter of a second's lava, and then it stops.
+  opening = erupted(tab)
+  tab.press_in(css("#sea"), "space")
+  watch(tab, 600ms)
+  after_tap = erupted(tab)
+  watch(tab, 600ms)
+  expect opening != after_tap and erupted(tab) == after_tap
+
+  tab.click("Erupt by itself")
+  watch(tab, 300ms)
+  expect erupted(tab) != after_tap
+}
+
+test "the years can be hurried, and emptying a charted sea asks first" {
+  set_time_limit(10m)
+  tab = open_sea()
+  tab.click("Hurry the years")
+  watch(tab, 4s)
+  charted = tab.texts(css(".date b"))[0].strip_prefix("Year ")?.to_int()
+  expect charted is some(year) and 110 < year < 130
+
+  tab.click("Empty the sea")
+  tab.click("Empty it")
+  watch(tab, 300ms)
+  expect tab.texts(css(".date b")) == ["Year 0"]
+  tab.click("Open the chart")
+  expect tab.is_visible("The first survey is in the year 100.")
+}
+
+test "the island outlasts the loss of the GPU" {
+  set_time_limit(10m)
+  tab = open_page()
+  tab.click("Erupt by itself")
+  watch(tab, 300ms)
+  before = erupted(tab)
+  tab.lose_gpu(missing_for: 1s)
+  watch(tab, 3s)
+  expect erupted(tab) == before and colors_around(tab, 300, 200, 9).count(is_ash) > 5
 }

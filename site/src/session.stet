@@ -7,17 +7,25 @@ import ./picture/survey { Survey }
 import ./rules/coast { Coast }
 import ./rules/island { Island }
 import ./rules/terrain { Tally }
+import ./vent { Input }
 import ./world { World, camera, tick_seconds }
 
 // A slow machine runs the world slower, rather than falling ever further behind.
 const most_ticks_per_frame = 6.25
 const seconds_between_reports = 0.25
 
+// The page opens just as the first island breaks the surface.
+const head_start_ticks = 130
+
 pub var has_gpu: Bool? = none
 var sea_canvas: HTMLCanvasElement? = none
 
-// Where on the map the pointer is held down.
-var pressed: Vec2? = none
+// The volcano erupts by itself until the viewer takes over.
+pub var input = Input { is_restless: true }
+
+// A quick tap can begin and end between two ticks.
+var has_unseen_press = false
+var seas_emptied = 0
 
 // The world changes too often to be a var, so the panels read these copies of its figures.
 pub var tally = Tally {}
@@ -27,15 +35,21 @@ pub var coasts: List<Coast> = []
 
 pub fn draw_sea_on(canvas: HTMLCanvasElement) { @sea_canvas = canvas }
 
-pub fn press(event: PointerEvent) {
-  if event.button == 0 { @pressed = place_of(event) }
+pub fn point(event: PointerEvent) { @input.pointer = place_of(event) }
+pub fn stop_pointing() { @input.pointer = none }
+pub fn release() { @input.is_pressed = false }
+pub fn toggle_restless() { @input.is_restless = not @input.is_restless }
+pub fn toggle_hurry() { @input.is_hurried = not @input.is_hurried }
+
+pub fn press() {
+  @input = Input { ..@input, is_pressed: true, is_restless: false }
+  @has_unseen_press = true
 }
 
-pub fn move(event: PointerEvent) {
-  if @pressed is not none { @pressed = place_of(event) }
+pub fn empty_the_sea() {
+  @input = Input {}
+  @seas_emptied += 1
 }
-
-pub fn release() { @pressed = none }
 
 fn place_of(event: PointerEvent) -> Vec2 {
   size = vec2(F32(max(event.width, 1.0)), F32(max(event.height, 1.0)))
@@ -59,8 +73,13 @@ task find_gpu {
 // The world is kept on the CPU, so it just waits while there's no GPU.
 task play {
   run while @sea_canvas is some(canvas)
+  restart on @seas_emptied
 
   var world = World()
+  if @input.is_restless {
+    for _ in 0..head_start_ticks { world.tick(@input) }
+  }
+
   loop {
     _ = await Window.next_frame()
     if @has_gpu == true { await animate(edit world, canvas) }
@@ -79,7 +98,8 @@ fn animate(edit world: World, canvas: HTMLCanvasElement) {
 
     unspent = min(unspent + seconds, most_ticks_per_frame * tick_seconds)
     while unspent >= tick_seconds {
-      world.tick(@pressed)
+      world.tick(Input { ..@input, is_pressed: @input.is_pressed or @has_unseen_press })
+      @has_unseen_press = false
       unspent -= tick_seconds
     }
 

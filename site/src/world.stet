@@ -10,8 +10,9 @@ import ./picture/light { Sky }
 import ./picture/maps { Maps, Spot }
 import ./picture/plume { Plume }
 import ./picture/sea
-import ./picture/survey { Survey, cell_at, map_size }
+import ./picture/survey { Survey, map_size }
 import ./rules/island { Island }
+import ./vent { Input, Vent }
 
 pub const tick_seconds = 1.0 / island.ticks_per_second
 
@@ -26,6 +27,7 @@ pub fn camera(aspect: F32) -> Camera2d {
 
 pub type World {
   pub readonly island: Island = Island(),
+  vent: Vent = Vent(),
   plume: Plume = Plume(),
   flock: Flock = Flock(),
   time: F64 = 0.0,
@@ -34,14 +36,14 @@ pub type World {
 
 pub fn World.new() -> World { World {} }
 
-// `pressed` is where on the map the pointer is held down, if it is.
-pub fn World.tick(edit self, pressed: Vec2?) {
+pub fn World.tick(edit self, input: Input) {
   @time += tick_seconds
-  @gloom = saturate(@gloom + F32(tick_seconds) / (if pressed is none { -8 } else { 5 }))
-  vent = pressed.map(cell_at)
-  @island.tick(vent)
-  @plume.tick(@island, vent, F32(tick_seconds))
-  @flock.tick(@island, vent is not none, F32(tick_seconds))
+  @vent.tick(input)
+  erupting = @vent.erupting_cell()
+  @gloom = saturate(@gloom + F32(tick_seconds) / (if erupting is none { -8 } else { 7 }))
+  @island.tick(erupting, is_hurried: input.is_hurried)
+  @plume.tick(@island, erupting, F32(tick_seconds))
+  @flock.tick(@island, erupting is not none, F32(tick_seconds))
 }
 
 pub fn World.draw(self, canvas: HTMLCanvasElement, survey: Survey) {

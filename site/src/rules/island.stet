@@ -19,6 +19,7 @@ const vent_flow = 33 * centimeter
 const days_per_year = 365
 const erupting_pace = 6
 const quiet_pace = 45
+const hurried_pace = 180
 
 // `splashes` are those of the last tick, and `ages` has how many years each cell has been dry land
 // with no lava on it.
@@ -49,7 +50,7 @@ spec fn fed_by(vent: Cell?) -> Int {
 }
 
 // `vent` is where lava is being fed, if it is.
-pub fn Island.tick(edit self, vent: Cell?) {
+pub fn Island.tick(edit self, vent: Cell?, is_hurried: Bool = false) {
   // Material arrives only while the vent is fed, and a charted coast is never changed.
   claim @terrain.erupted == old @terrain.erupted + lava_steps_per_tick * fed_by(vent)
   claim @coasts.starts_with(old @coasts)
@@ -66,11 +67,16 @@ pub fn Island.tick(edit self, vent: Cell?) {
   for cell in @flows.molten { @ages[cell] = 0 }
   ash.slump(edit @terrain, @ticks)
 
-  @days += min(erupting_pace + @quiet_ticks / 8, quiet_pace)
+  @days += @days_per_tick(is_hurried)
   if @days >= days_per_year {
     @days -= days_per_year
     @pass_year()
   }
+}
+
+fn Island.days_per_tick(self, is_hurried: Bool) -> Size {
+  if is_hurried and @quiet_ticks > 0 { return hurried_pace }
+  min(erupting_pace + @quiet_ticks / 8, quiet_pace)
 }
 
 fn Island.step_lava(edit self, vent: Cell?) {

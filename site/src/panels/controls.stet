@@ -1,0 +1,73 @@
+// The buttons, and a line that says what to try next.
+import icons { Icon }
+import widgets/dialog
+import widgets/tooltips
+import ../rules/terrain { Tally }
+import ../session
+import ../vent { Input }
+
+pub view Controls() {
+  <div class="controls" role="group" aria-label="Controls">
+    <Toggle
+      label="Erupt by itself"
+      icon={icons.flame}
+      is_on={session.input.is_restless}
+      on.toggle={session.toggle_restless()}
+    />
+    <Toggle
+      label="Hurry the years"
+      icon={icons.fast_forward}
+      is_on={session.input.is_hurried}
+      on.toggle={session.toggle_hurry()}
+    />
+    <button
+      class="icon"
+      aria-label="Empty the sea"
+      data-tip="Empty the sea"
+      on.click={await ask_to_empty()}
+    >
+      <Icon name={icons.rotate_ccw}/>
+    </button>
+  </div>
+  <p class="hint">{hint(session.input, session.tally)}</p>
+  <tooltips.Tooltips/>
+  <dialog.ConfirmDialog/>
+}
+
+view Toggle(label: Str, icon: icons.Drawing, is_on: Bool, on.toggle) {
+  <button
+    class="icon"
+    aria-label={label}
+    data-tip={label}
+    aria-pressed={is_on}
+    on.click={on.toggle()}
+  >
+    <Icon name={icon}/>
+  </button>
+}
+
+fn ask_to_empty() {
+  if not session.coasts.is_empty() {
+    detail = "The island and its chart will be lost."
+    if not await dialog.confirm("Empty the sea?", detail: detail, accept: "Empty it") { return }
+  }
+
+  session.empty_the_sea()
+}
+
+fn hint(input: Input, tally: Tally) -> Str {
+  is_mostly_ash = tally.rock + tally.lava < tally.ash / 20
+  if input.is_pressed {
+    if is_mostly_ash {
+      "Water shatters the lava into ash. Keep holding."
+    } else {
+      "Drag to draw the vent along, or let go to see the years pass."
+    }
+  } else if input.is_restless or tally.ash == 0 {
+    "Press and hold on the shallows to feed a vent."
+  } else if tally.land == 0 {
+    "The sea has it all. Hold longer, since rock outlasts ash."
+  } else {
+    "The waves take the loose ash first. Hold to erupt again."
+  }
+}

@@ -1,0 +1,88 @@
+// Where and when lava comes up. The viewer decides, unless the volcano has been left to itself.
+import shading { Vec2, random, vec2 }
+import ./picture/survey { cell_at, map_size }
+import ./rules/grid { Cell }
+import ./rules/island { ticks_per_second }
+
+// A press within this many cells of the vent feeds it, and one farther off opens a new one.
+const mouth_radius = 4
+
+// A vent that kept up with a dragged pointer would spread its ash too thinly to make any land.
+const creep_per_tick: F32 = 4.0 / ticks_per_second
+
+// Even a tap gives a burst that can be seen.
+const shortest_burst = 15
+
+// `pointer` is a place on the map. With no pointer, a press feeds the vent where it is.
+pub data Input {
+  pointer: Vec2? = none,
+  is_pressed: Bool = false,
+  is_restless: Bool = false,
+  is_hurried: Bool = false,
+}
+
+type Phase = resting | fed | erupting_alone
+
+// `ticks` is how long the phase has lasted, and `eruptions` counts those that it had by itself.
+pub type Vent {
+  pub readonly at: Vec2 = map_size / 2,
+  phase: Phase = :resting,
+  ticks: Size = 0,
+  eruptions: Size = 0,
+  was_restless: Bool = false,
+}
+
+pub fn Vent.new() -> Vent { Vent {} }
+
+pub fn Vent.erupting_cell(self) -> Cell? {
+  if @phase == :resting { none } else { cell_at(@at) }
+}
+
+pub fn Vent.tick(edit self, input: Input) {
+  @ticks += 1
+  if input.is_pressed {
+    @feed(input.pointer else @at)
+  } else if @has_run_out(input.is_restless) {
+    @begin(:resting)
+  } else if input.is_restless and @is_due() {
+    @wake()
+  }
+
+  @was_restless = input.is_restless
+}
+
+fn Vent.feed(edit self, pointer: Vec2) {
+  away = pointer - @at
+  if away.length() > mouth_radius {
+    @at = if @phase == :fed { @at + away.normalize_or_zero() * creep_per_tick } else { pointer }
+  }
+
+  if @phase != :fed { @begin(:fed) }
+}
+
+fn Vent.has_run_out(self, is_restless: Bool) -> Bool {
+  match @phase {
+    :resting => false
+    :fed => @ticks >= shortest_burst
+    :erupting_alone => not is_restless or @has_lasted(18, 34)
+  }
+}
+
+// A volcano that has just been made restless doesn't keep the viewer waiting.
+fn Vent.is_due(self) -> Bool {
+  @phase == :resting and (not @was_restless or @has_lasted(35, 90))
+}
+
+// Whether this phase has lasted its own number of seconds, which is somewhere between these two.
+fn Vent.has_lasted(self, shortest: F32, longest: F32) -> Bool {
+  F32(@ticks) / ticks_per_second >= shortest + (longest - shortest) * random(@eruptions * 3)
+}
+
+fn Vent.wake(edit self) {
+  offset = vec2(random(@eruptions * 3 + 1), random(@eruptions * 3 + 2)) - 0.5
+  if @eruptions > 0 { @at = map_size * (offset * 0.36 + 0.5) }
+  @eruptions += 1
+  @begin(:erupting_alone)
+}
+
+fn Vent.begin(edit self, phase: Phase) { (@phase, @ticks) = (phase, 0) }
