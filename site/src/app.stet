@@ -3,6 +3,7 @@ import browser
 import ./panels/chart { Chart }
 import ./panels/controls { Controls }
 import ./panels/ledger { Ledger }
+import ./panels/slice { Slice }
 import ./session
 
 view Page() {
@@ -26,9 +27,13 @@ view Page() {
       on.pointercancel={session.release()}
       on.contextmenu={if event.touch { event.prevent_default() }}
     ></canvas>
-    <Ledger/>
-    <Controls/>
-    <Chart/>
-    if session.has_gpu == false { <p class="notice" role="alert">"This page needs WebGPU."</p> }
+    if session.has_gpu == false {
+      <p class="notice" role="alert">"This page needs WebGPU."</p>
+    } else {
+      <Ledger/>
+      <Controls/>
+      <Slice/>
+      <Chart/>
+    }
   </main>
 }

@@ -41,6 +41,15 @@ fn colors_around(tab: BrowserTab, x: Int, y: Int, gap: Int) -> List<TestColor> {
   )
 }
 
+// The colors down the middle of the cross-section, from the sky to the seabed.
+fn core_sample(tab: BrowserTab) -> List<TestColor> {
+  box = tab.bounding_box(css("#section"))
+  List.filled_by(
+    40,
+    k => tab.color_at(css("#section"), box.width / 2.0, box.height * F64(k) / 40.0),
+  )
+}
+
 fn is_water(color: TestColor) -> Bool { color.b > color.r + 15 }
 fn is_shallows(color: TestColor) -> Bool { is_water(color) and color.g > 110 }
 fn is_deep(color: TestColor) -> Bool { color.b > color.g + 15 and color.g < 90 }
@@ -87,6 +96,10 @@ test "a long press makes lava glow in the dark, and then come rock, moss and gul
   expect is_glowing(tab.color_at(css("#sea"), 340.0, 180.0))
   expect colors_around(tab, 340, 180, 14).count(is_glowing) > 5
   expect tab.color_at(css("#sea"), 200.0, 250.0).g < by_day.g - 30
+
+  // In the cross-section, the lava lies on the ash that came first.
+  layers = core_sample(tab)
+  expect layers.find_last_where(is_glowing) is some(lava) and layers[lava..].any(is_ash)
 
   tab.pointer_up()
   watch(tab, 10s)
@@ -185,4 +198,25 @@ test "the island outlasts the loss of the GPU" {
   tab.lose_gpu(missing_for: 1s)
   watch(tab, 3s)
   expect erupted(tab) == before and colors_around(tab, 300, 200, 9).count(is_ash) > 5
+}
+
+test "the heat view shows lava that has crusted over, and the cross-section follows the pointer" {
+  set_time_limit(10m)
+  tab = open_page()
+  watch(tab, 9s)
+  tab.click("Erupt by itself")
+  watch(tab, 1s)
+  seen = colors_around(tab, 300, 200, 8).count(is_glowing)
+  tab.click("See the heat")
+  wait(100ms)
+  expect colors_around(tab, 300, 200, 8).count(is_glowing) > seen + 5
+  expect not colors_around(tab, 150, 200, 4).any(is_shallows)
+
+  // The middle of the island is now toward the left of the cross-section.
+  box = tab.bounding_box(css("#section"))
+  (left, low) = (box.width * 0.2, box.height * 0.72)
+  expect is_water(tab.color_at(css("#section"), left, low))
+  tab.point_at(css("#sea"), 350.0, 200.0)
+  watch(tab, 1s)
+  expect not is_water(tab.color_at(css("#section"), left, low))
 }

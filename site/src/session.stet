@@ -19,6 +19,8 @@ const head_start_ticks = 130
 
 pub var has_gpu: Bool? = none
 var sea_canvas: HTMLCanvasElement? = none
+var section_canvas: HTMLCanvasElement? = none
+pub var shows_heat = false
 
 // The volcano erupts by itself until the viewer takes over.
 pub var input = Input { is_restless: true }
@@ -34,11 +36,13 @@ pub var today = Coast { year: 0, land: 0, shores: [] }
 pub var coasts: List<Coast> = []
 
 pub fn draw_sea_on(canvas: HTMLCanvasElement) { @sea_canvas = canvas }
+pub fn draw_section_on(canvas: HTMLCanvasElement) { @section_canvas = canvas }
 
 pub fn point(event: PointerEvent) { @input.pointer = place_of(event) }
 pub fn stop_pointing() { @input.pointer = none }
 pub fn release() { @input.is_pressed = false }
 pub fn toggle_restless() { @input.is_restless = not @input.is_restless }
+pub fn toggle_heat() { @shows_heat = not @shows_heat }
 pub fn toggle_hurry() { @input.is_hurried = not @input.is_hurried }
 
 pub fn press() {
@@ -110,8 +114,16 @@ fn animate(edit world: World, canvas: HTMLCanvasElement) {
     }
 
     survey.follow(world.island, F32(seconds))
-    graphics.resize_to_display(canvas, most_pixels: 2_500_000)
-    world.draw(canvas, survey)
+    draw(world, survey, canvas)
+  }
+}
+
+fn draw(world: World, survey: Survey, canvas: HTMLCanvasElement) {
+  graphics.resize_to_display(canvas, most_pixels: 2_500_000)
+  world.draw(canvas, survey, @shows_heat)
+  if @section_canvas is some(inset) {
+    graphics.resize_to_display(inset)
+    world.draw_section(inset, survey)
   }
 }
 

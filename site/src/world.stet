@@ -10,7 +10,9 @@ import ./picture/light { Sky }
 import ./picture/maps { Maps, Spot }
 import ./picture/plume { Plume }
 import ./picture/sea
+import ./picture/section { Section }
 import ./picture/survey { Survey, map_size }
+import ./picture/thermal
 import ./rules/island { Island }
 import ./vent { Input, Vent }
 
@@ -30,6 +32,7 @@ pub type World {
   vent: Vent = Vent(),
   plume: Plume = Plume(),
   flock: Flock = Flock(),
+  section: Section = Section(map_size / 2),
   time: F64 = 0.0,
   gloom: F32 = 0,
 }
@@ -44,18 +47,40 @@ pub fn World.tick(edit self, input: Input) {
   @island.tick(erupting, is_hurried: input.is_hurried)
   @plume.tick(@island, erupting, F32(tick_seconds))
   @flock.tick(@island, erupting is not none, F32(tick_seconds))
+  @section.tick(@island.terrain, @place_of_interest(input), F32(tick_seconds))
 }
 
-pub fn World.draw(self, canvas: HTMLCanvasElement, survey: Survey) {
+// The cross-section follows a pointer that's exploring the land, or else an eruption.
+fn World.place_of_interest(self, input: Input) -> Vec2? {
+  if input.pointer is some(at) and not input.is_pressed {
+    if not @island.terrain.columns[survey.cell_at(at)].is_underwater() { return at }
+  }
+
+  if @vent.erupting_cell() is none { none } else { @vent.at }
+}
+
+pub fn World.draw_section(self, canvas: HTMLCanvasElement, surveyed: Survey) {
+  @section.draw(canvas, surveyed.samples, F32(@time))
+}
+
+pub fn World.draw(self, canvas: HTMLCanvasElement, surveyed: Survey, shows_heat: Bool) {
   var frame = Frame(canvas)
   view = camera(F32(frame.width) / F32(frame.height))
   sky = Sky(F32(@time), @gloom)
-  maps = Maps.draw(edit frame, survey.samples)
+  maps = Maps.draw(edit frame, surveyed.samples)
   scene = frame.render_to_texture(frame.width, frame.height, transparent, (edit pass) => {
     pass.camera = view
-    pass.fill(pixel => surface(maps.spot(pixel.position_2d()), sky))
-    @flock.draw(edit pass, sky)
-    @plume.draw(edit pass, sky)
+    pass.fill(pixel => {
+      spot = maps.spot(pixel.position_2d())
+      visible = surface(spot, sky)
+      if shows_heat { thermal.color(spot, visible) } else { visible }
+    })
+
+    @section.draw_line(edit pass)
+    if not shows_heat {
+      @flock.draw(edit pass, sky)
+      @plume.draw(edit pass, sky)
+    }
   })
 
   halo = bloom.halo(edit frame, scene)

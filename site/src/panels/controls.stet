@@ -15,6 +15,12 @@ pub view Controls() {
       on.toggle={session.toggle_restless()}
     />
     <Toggle
+      label="See the heat"
+      icon={icons.thermometer}
+      is_on={session.shows_heat}
+      on.toggle={session.toggle_heat()}
+    />
+    <Toggle
       label="Hurry the years"
       icon={icons.fast_forward}
       is_on={session.input.is_hurried}

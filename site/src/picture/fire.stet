@@ -22,7 +22,7 @@ fn bare_heat(spot: Spot, time: F32) -> F32 {
     skin_at(spot.at - spot.flow * (second * 4) + 9),
     abs(first * 2 - 1),
   )
-  open = saturate(spot.bareness * 1.3 + 0.3 - skin * 0.95) * smoothstep(0.14, 0.2, spot.bareness)
+  open = saturate(spot.bareness * 1.6 + 0.1 - skin * 0.85) * smoothstep(0.2, 0.26, spot.bareness)
   open.pow(0.65) * (0.55 + spot.warmth * 0.5)
 }
 
@@ -34,9 +34,9 @@ fn skin_at(at: Vec2) -> F32 {
 // A tube shows as a trail of red cracks, with a skylight here and there over its hottest part.
 fn roofed_heat(spot: Spot, time: F32) -> F32 {
   bend = vec2(noise(spot.at * 1.3), noise(spot.at * 1.3 + 20)) * 0.5
-  crack = exp(plates(spot.at * 0.62 + bend) * -8)
+  crack = exp(plates(spot.at * 0.62 + bend) * -10)
   throb = 0.8 + noise(spot.at / 4 + time * 0.8) * 0.35
   tube = smoothstep(0.45, 1, spot.warmth)
   skylight = smoothstep(0.71, 0.76, mottle(spot.at * 0.45) * tube)
-  max(crack * (spot.warmth * 0.2 + tube * 0.4) + tube * 0.07, skylight * 0.85) * throb
+  max(crack * (spot.warmth * 0.17 + tube * 0.33) + tube * 0.07, skylight * 0.85) * throb
 }

@@ -35,7 +35,7 @@ pub fn Sample.top(self) -> F32 {
 }
 
 // How much of the lava shows through its crust, from 0 to 1.
-pub fn Sample.bareness(self) -> F32 { min(@lava * 8, 1) * exp(-@roof / 0.055) }
+pub fn Sample.bareness(self) -> F32 { min(@lava * 8, 1) * exp(-@roof / 0.07) }
 
 // Copying the island costs more than the rest of a frame, so it's done at most this often.
 const seconds_between_copies: F32 = 0.03
@@ -80,4 +80,4 @@ fn measure(island: Island) -> List<Sample> {
   })
 }
 
-fn meters(amount: Int) -> F32 { F32(amount) / meter }
+pub fn meters(amount: Int) -> F32 { F32(amount) / meter }

@@ -1,0 +1,21 @@
+// The frame around the cross-section, and the key to its colors.
+import browser
+import ../session
+
+pub view Slice() {
+  <figure>
+    <canvas
+      id="section"
+      role="img"
+      aria-label="A slice through the island's layers"
+      on.mount={session.draw_section_on(element)}
+    ></canvas>
+    <figcaption>
+      <i>"Under the dotted line"</i>
+      <span class="lava">"lava"</span>
+      <span class="rock">"rock"</span>
+      <span class="loose">"loose ash"</span>
+      <span class="buried">"buried ash"</span>
+    </figcaption>
+  </figure>
+}
