@@ -8,6 +8,7 @@ fn open_page() -> BrowserTab {
   tab.add_gpu()
   tab.resize(600, 400)
   tab.set_frame_rate(10)
+  tab.set_gpu_drawing(false)
   tab.visit("/")
   watch(tab, 200ms)
   tab
@@ -26,6 +27,7 @@ fn watch(tab: BrowserTab, time: Duration) {
   wait(time)
   tab.set_gpu_drawing(true)
   wait(100ms)
+  tab.set_gpu_drawing(false)
 }
 
 fn press(tab: BrowserTab, x: F64, y: F64) {
@@ -208,7 +210,7 @@ test "the heat view shows lava that has crusted over, and the cross-section foll
   watch(tab, 1s)
   seen = colors_around(tab, 300, 200, 8).count(is_glowing)
   tab.click("See the heat")
-  wait(100ms)
+  watch(tab, 0s)
   expect colors_around(tab, 300, 200, 8).count(is_glowing) > seen + 5
   expect not colors_around(tab, 150, 200, 4).any(is_shallows)
 

@@ -3,7 +3,7 @@ import browser
 import gpu
 import graphics
 import shading { Vec2, vec2 }
-import ./picture/survey { Survey }
+import ./picture/survey { Survey, map_size }
 import ./rules/coast { Coast }
 import ./rules/island { Island }
 import ./rules/terrain { Tally }
@@ -58,7 +58,10 @@ pub fn empty_the_sea() {
 fn place_of(event: PointerEvent) -> Vec2 {
   size = vec2(F32(max(event.width, 1.0)), F32(max(event.height, 1.0)))
   shown = camera(size.x / size.y)
-  shown.top_left + vec2(F32(event.x), F32(event.y)) / size * shown.size
+  place = shown.top_left + vec2(F32(event.x), F32(event.y)) / size * shown.size
+
+  // A long, narrow window shows ocean beyond the edge of the map.
+  place.max(Vec2.zero()).min(map_size)
 }
 
 // A browser may take its GPU away, as after a long sleep, and then have none for a while.

@@ -80,7 +80,7 @@ fn Vent.has_lasted(self, shortest: F32, longest: F32) -> Bool {
 
 fn Vent.wake(edit self) {
   offset = vec2(random(@eruptions * 3 + 1), random(@eruptions * 3 + 2)) - 0.5
-  if @eruptions > 0 { @at = map_size * (offset * 0.36 + 0.5) }
+  if @eruptions > 0 { @at = map_size * (offset * 0.28 + 0.5) }
   @eruptions += 1
   @begin(:erupting_alone)
 }

@@ -13,7 +13,7 @@ pub view Chart() {
   var is_open = false
 
   <button class="plain paper corner" aria-label="Open the chart" on.click={@is_open = true}>
-    <Coasts newest={session.today}/>
+    <Coasts newest={session.today} most_outlines={6}/>
     <span class="caption">
       "Chart of coasts"
       <small>{session.coasts.size.with_noun("century", "centuries")}</small>
@@ -42,7 +42,7 @@ view Atlas() {
   live chosen = session.coasts.first_where(past => @year == past.year) else session.today
 
   <div class="atlas">
-    <Coasts newest={@chosen}/>
+    <Coasts newest={@chosen} most_outlines={12}/>
     <div class="centuries" role="group" aria-label="Centuries">
       <button class="plain" aria-pressed={@year is none} on.click={@year = none}>
         <b>"Today"</b>
@@ -60,9 +60,9 @@ view Atlas() {
 }
 
 // One coast is drawn as land, under the outlines of those before it.
-view Coasts(newest: Coast) {
+view Coasts(newest: Coast, most_outlines: Int) {
   live last_century = newest.year / 100 * 100
-  live earlier = drafting.latest(session.coasts, @last_century)
+  live earlier = drafting.latest(session.coasts, @last_century, most_outlines)
   live sheet = drafting.sheet_for(@earlier, newest)
 
   <svg

@@ -3,11 +3,8 @@ import shading { direction, vec2 }
 import ../rules/coast { Coast, Point, points_per_cell }
 import ../rules/grid
 
-// Any more outlines than this would be a scribble.
-const most_outlines = 16
-
-// The latest coasts, up to `year`, that have any land to draw.
-pub fn latest(coasts: [Coast], year: Int) -> List<Coast> {
+// The latest coasts, up to `year`, that have any land to draw. All of them would be a scribble.
+pub fn latest(coasts: [Coast], year: Int, most_outlines: Int) -> List<Coast> {
   var drawn = List<Coast>()
   for past in reverse coasts {
     if past.year <= year and past.land > 0 and drawn.size < most_outlines { drawn.push(past) }

@@ -11,8 +11,8 @@ test "centuries with no land don't crowd older coasts off the sheet" {
     Coast { year: k * 100 + 100, land: 0, shores: [] }
   })
 
-  expect latest(coasts, 6000) == coasts[4..20]
-  expect latest(coasts, 300) == coasts[..3]
+  expect latest(coasts, 6000, 16) == coasts[4..20]
+  expect latest(coasts, 300, 16) == coasts[..3]
 }
 
 test "the sheet has room for every coast on it" (x: u8, y: u8, other_x: u8, other_y: u8) {

@@ -4,6 +4,7 @@ import ./units
 
 pub view Ledger() {
   tally = session.tally
+  volumes = units.volumes(tally)
 
   <header>
     <h1>"An Island for a While"</h1>
@@ -15,13 +16,13 @@ pub view Ledger() {
     </div>
     <dl class="ledger">
       <dt class="lava">"Lava"</dt>
-      <dd>{units.volume(tally.lava)}</dd>
+      <dd>"{volumes.lava.with_commas()} m³"</dd>
       <dt class="rock">"Rock"</dt>
-      <dd>{units.volume(tally.rock)}</dd>
+      <dd>"{volumes.rock.with_commas()} m³"</dd>
       <dt class="ash">"Ash"</dt>
-      <dd>{units.volume(tally.ash)}</dd>
+      <dd>"{volumes.ash.with_commas()} m³"</dd>
       <dt>"Erupted"</dt>
-      <dd>{units.volume(session.erupted)}</dd>
+      <dd>"{units.cubic_meters(session.erupted).with_commas()} m³"</dd>
     </dl>
   </header>
 }

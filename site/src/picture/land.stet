@@ -27,7 +27,7 @@ pub fn color(spot: Spot, sky: Sky) -> Rgb {
 
 // How much of the ground is covered. Plants take hold in patches, and shun cliffs and the spray.
 fn overgrowth(spot: Spot, grain: F32) -> F32 {
-  vigor = 1 - exp(spot.age / -70)
+  vigor = min(spot.maturity * 1.55, 1) - spot.loose_ash * 0.3
   hardship = mottle(spot.at / 5 + 60) * 0.6
     + grain * 0.45
     + smoothstep(0.35, 1.5, spot.slope.length()) * 0.7
@@ -38,11 +38,12 @@ fn overgrowth(spot: Spot, grain: F32) -> F32 {
 // Moss gives way to grass, and after some centuries to groves of trees.
 fn plants(spot: Spot) -> Rgb {
   soil = mottle(spot.at / 8 + 25)
-  meadow = moss.mix(grass, smoothstep(20, 110, min(spot.age, 250) * soil * soil * 1.4))
+  meadow = moss.mix(grass, smoothstep(0.04, 0.28, spot.maturity * soil * soil))
   canopy = spot.at.rotate(vec2(0.6, 0.8)) * 1.3
   crown = noise(canopy)
   sunward = clamp(1 + (crown - noise(canopy - vec2(-0.06, 0.4))) * 1.6, 0.3, 2)
-  wooded = smoothstep(0, 0.03, soil + crown * 0.14 + smoothstep(80, 450, spot.age) * 0.45 - 1.02)
+  wooded =
+    smoothstep(0, 0.03, soil + crown * 0.14 + smoothstep(0.45, 1, spot.maturity) * 0.45 - 1.02)
   meadow.mix(leaves * sunward, wooded)
 }
 

@@ -8,7 +8,7 @@ import ./survey { Sample, map_size }
 pub type Maps { relief: Texture, cover: Texture, fire: Texture, nearby: Texture }
 
 // All that a shader knows of one place. Heights are in meters, and other lengths are in cells.
-// `age` is in years, and the other numbers run from 0 to 1.
+// The rest run from 0 to 1. `maturity` passes a half when the land is about a century old.
 pub data Spot {
   at: Vec2,
   height: F32,
@@ -16,7 +16,7 @@ pub data Spot {
   sunlight: F32,
   loose_ash: F32,
   erupted: F32,
-  age: F32,
+  maturity: F32,
   swell: F32,
   from_land: F32,
   warmth: F32,
@@ -52,7 +52,7 @@ pub fn Maps.spot(self, at: Vec2) -> Spot {
     sunlight: shape.a,
     loose_ash: ground.r,
     erupted: ground.g,
-    age: ground.b,
+    maturity: ground.b,
     swell: around.g,
     from_land: around.r,
     warmth: molten.r,
@@ -78,7 +78,7 @@ fn relief(samples: Grid<Sample>, x: Int, y: Int) -> Rgba {
 
 fn cover(here: Sample) -> Rgba {
   erupted = 1 - exp(-(here.loose_ash + here.buried_ash + here.rock * 4) * 1.2)
-  rgba(saturate(here.loose_ash * 2.5), erupted, min(here.age, 1000), 0)
+  rgba(saturate(here.loose_ash * 2.5), erupted, 1 - exp(here.age / -150), 0)
 }
 
 // How warm and bare the lava is, and which way it's heading.
