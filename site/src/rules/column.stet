@@ -58,6 +58,8 @@ pub fn Column.is_wet(self) -> Bool { @head() - @lava < 0 }
 
 // This runs from 0, for no lava or lava that's about to set, to 1000 for fresh lava.
 pub fn Column.warmth(self) -> Int {
+  claim 0 <= result <= 1000
+
   if @lava == 0 { return 0 }
   (@heat - @lava * setting_heat) * 1000 / (@lava * (fresh_heat - setting_heat))
 }
@@ -110,7 +112,7 @@ pub fn Column.cool(edit self, most: Amount) {
 
 // Lava that meets water loses all of its heat at once, and shatters.
 pub fn Column.quench(edit self) {
-  claim if old @is_wet() {
+  claim if old (@seabed + @buried_ash + @rock + @loose_ash) < 0 {
     @lava == 0 and @loose_ash == old @loose_ash + old @lava and @all_rock() == old @all_rock()
   } else {
     identical(self, old self)
@@ -139,7 +141,8 @@ pub fn Column.take_ash(edit self, most: Amount) -> Amount {
 // Wears up to `most` of the rock into loose ash. The ash below comes loose once all of the rock has
 // gone, and lava shields both.
 pub fn Column.grind(edit self, most: Amount) {
-  claim @material() == old @material() and 0 <= old @rock - @rock <= most
+  claim @material() == old @material()
+  claim if @lava == 0 { @rock == max(old @rock - most, 0) }
   claim if @rock > 0 { @buried_ash == old @buried_ash }
   claim if @lava > 0 { identical(self, old self) }
 

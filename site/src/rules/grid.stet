@@ -12,6 +12,8 @@ pub fn y_of(cell: Cell) -> Int { cell / width }
 
 // The outermost cells are the open ocean. Every other cell has eight neighbors.
 pub fn is_on_rim(cell: Cell) -> Bool {
+  claim result == not (0 < x_of(cell) < width - 1 and 0 < y_of(cell) < height - 1)
+
   cell < width or cell >= cell_count - width or x_of(cell) == 0 or x_of(cell) == width - 1
 }
 

@@ -78,6 +78,9 @@ fn Flows.spread(edit self, edit terrain: Terrain, from: Cell) {
 
 // How much lava passes from one column to its neighbor in a step.
 fn flow(from: Column, to: Column, step: Step, toughness: Int, breaks_over: Bool) -> Amount {
+  // A cell always keeps its film, so flowing never empties one that's listed as molten.
+  claim result <= max(from.lava - film, 0)
+
   slope = (from.head() - to.head()) * 100 / step.length
   if to.lava == 0 {
     bank = min(new_bank + from.roof * 50, strongest_bank) * toughness / 100

@@ -39,6 +39,9 @@ pub fn Terrain.erupt(edit self, cell: Cell, lava: Amount) {
 }
 
 pub fn Terrain.move_lava(edit self, from: Cell, to: Cell, most: Amount) {
+  spec moved = min(most, old @columns[from].lava)
+  claim if from != to { @columns[to].lava == old @columns[to].lava + moved }
+
   // Moving takes lava's heat along, and hardens none of it.
   claim @columns.sum(here => here.heat) == old @columns.sum(here => here.heat)
   claim @columns.sum(here => here.lava) == old @columns.sum(here => here.lava)
