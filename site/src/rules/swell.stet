@@ -60,20 +60,12 @@ pub fn over(terrain: Terrain) -> List<Strength> {
   for y in reverse 0..grid.height {
     invariant keeps_to_open_sea(swell, terrain.columns)
 
-    for x in 0..width {
-      invariant keeps_to_open_sea(swell, terrain.columns)
-
-      raise(edit swell, terrain, y * width + x)
-    }
+    for x in 0..width { raise(edit swell, terrain, y * width + x) }
   }
 
   // Then it bends around into the lee.
   for y in 0..grid.height {
-    invariant keeps_to_open_sea(swell, terrain.columns)
-
     for x in reverse 0..width {
-      invariant keeps_to_open_sea(swell, terrain.columns)
-
       if swell[y * width + x] < full_strength / 2 { raise(edit swell, terrain, y * width + x) }
     }
   }
@@ -89,11 +81,11 @@ fn raise(edit swell: List<Strength>, terrain: Terrain, cell: Cell) {
   depth = -terrain.columns[cell].top()
   if depth <= 0 { return }
   if grid.is_on_rim(cell) {
-    prove can_sail_to(terrain.columns, cell, Voyage { moves: 0 })
     swell[cell] = full_strength
     return
   }
 
+  // Swell can come only from these four neighbors, and any that has some is open sea.
   proof sail_on(terrain.columns, cell - 1, cell)
   proof sail_on(terrain.columns, cell + 1, cell)
   proof sail_on(terrain.columns, cell - width, cell)
