@@ -43,6 +43,13 @@ fn colors_around(tab: BrowserTab, x: Int, y: Int, gap: Int) -> List<TestColor> {
   )
 }
 
+// A square 60 pixels across, read closely enough to find a crack or a gull.
+fn colors_all_over(tab: BrowserTab, x: Int, y: Int) -> List<TestColor> {
+  List
+    .filled_by(9, k => colors_around(tab, x + (k % 3 - 1) * 21, y + (k / 3 - 1) * 21, 3))
+    .flat_map(patch => patch)
+}
+
 // The colors down the middle of the cross-section, from the sky to the seabed.
 fn core_sample(tab: BrowserTab) -> List<TestColor> {
   box = tab.bounding_box(css("#section"))
@@ -51,6 +58,14 @@ fn core_sample(tab: BrowserTab) -> List<TestColor> {
     k => tab.color_at(css("#section"), box.width / 2.0, box.height * F64(k) / 40.0),
   )
 }
+
+// The cubic meters of lava, rock and ash, and of all that has erupted.
+fn ledger(tab: BrowserTab) -> List<Int> {
+  tab.texts(css(".ledger dd"))
+    .filter_map(text => text.replace(",", "").strip_suffix(" m³")?.to_int())
+}
+
+fn erupted(tab: BrowserTab) -> Int { ledger(tab)[3] }
 
 fn is_water(color: TestColor) -> Bool { color.b > color.r + 15 }
 fn is_shallows(color: TestColor) -> Bool { is_water(color) and color.g > 110 }
@@ -103,17 +118,26 @@ test "a long press makes lava glow in the dark, and then come rock, moss and gul
   layers = core_sample(tab)
   expect layers.find_last_where(is_glowing) is some(lava) and layers[lava..].any(is_ash)
 
+  [lava_fed, rock_fed, ash_fed, total] = ledger(tab) else panic("the ledger has four rows")
+  expect lava_fed > 0 and rock_fed > 0 and lava_fed + rock_fed + ash_fed == total
+
+  // Soon no lava is bare, and what's left glows through cracks in a dark roof.
   tab.pointer_up()
-  watch(tab, 10s)
+  watch(tab, 3s)
+  crust = colors_all_over(tab, 340, 180)
+  expect crust.count(color => color.r > color.g + 60) > 3 and crust.count(is_rock) > 200
+
+  watch(tab, 7s)
   cooled = colors_around(tab, 340, 180, 10)
   expect not cooled.any(is_glowing) and cooled.count(is_rock) > 25
 
   // Surf doesn't reach the middle of the island, so anything white there is a gull.
   watch(tab, 12s)
-  inland = List
-    .filled_by(9, k => colors_around(tab, 319 + k % 3 * 21, 159 + k / 3 * 21, 3))
-    .flat_map(patch => patch)
+  inland = colors_all_over(tab, 340, 180)
   expect inland.count(is_green) > 100 and 0 < inland.count(is_white) < 30
+
+  // The vent was fed for 726 ticks.
+  expect ledger(tab) is [0, rock, ash, _] and rock > 0 and rock + ash == 726 * 1188
 }
 
 test "a vent in deep water sends sparks up and steam downwind" {
@@ -154,8 +178,6 @@ test "the chart keeps each century's coast as the island dwindles" {
   expect tab.texts(css(".atlas .year")) == ["100"]
 }
 
-fn erupted(tab: BrowserTab) -> Text { tab.texts(css(".ledger dd"))[3] }
-
 test "the page opens on an eruption, which goes on until the viewer takes over" {
   set_time_limit(10m)
   tab = open_page()
@@ -168,11 +190,11 @@ test "the page opens on an eruption, which goes on until the viewer takes over" 
   watch(tab, 600ms)
   after_tap = erupted(tab)
   watch(tab, 600ms)
-  expect opening != after_tap and erupted(tab) == after_tap
+  expect opening < after_tap and erupted(tab) == after_tap
 
   tab.click("Erupt by itself")
   watch(tab, 300ms)
-  expect erupted(tab) != after_tap
+  expect erupted(tab) > after_tap
 }
 
 test "the years can be hurried, and emptying a charted sea asks first" {
