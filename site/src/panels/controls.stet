@@ -2,6 +2,7 @@
 import icons { Icon }
 import widgets/dialog
 import widgets/tooltips
+import ../rules/column { meter }
 import ../rules/terrain { Tally }
 import ../session
 import ../vent { Input }
@@ -61,10 +62,12 @@ fn ask_to_empty() {
   session.empty_the_sea()
 }
 
+// With less lava than this about, the vent is still drowned.
+const flowing_lava = 60 * meter
+
 fn hint(input: Input, tally: Tally) -> Str {
-  is_mostly_ash = tally.rock + tally.lava < tally.ash / 20
   if input.is_pressed {
-    if is_mostly_ash {
+    if tally.lava < flowing_lava {
       "Water shatters the lava into ash. Keep holding."
     } else {
       "Drag to draw the vent along, or let go to see the years pass."
@@ -76,4 +79,10 @@ fn hint(input: Input, tally: Tally) -> Str {
   } else {
     "The waves take the loose ash first. Hold to erupt again."
   }
+}
+
+test "the hint for a held vent goes by its lava, and not by what older islands left" {
+  held = Input { is_pressed: true }
+  expect hint(held, Tally { rock: 9000 * meter, ash: 9000 * meter }).starts_with("Water shatters")
+  expect hint(held, Tally { lava: 500 * meter, ash: 900_000 * meter }).starts_with("Drag")
 }
