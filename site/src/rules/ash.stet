@@ -1,10 +1,10 @@
 // What ash does without the waves: steam throws it, and it slides down steep slopes.
 import math { tau }
 import shading { Vec2, direction, random, round, vec2 }
-import ./column { Amount, centimeter }
+import ./column { Amount, centimeter, top_of }
 import ./grid { Cell }
 import ./lava { Splash }
-import ./terrain { Terrain }
+import ./terrain { Terrain, wore_nothing }
 
 // The wind and the swell both come from the southwest.
 pub const wind: Vec2 = vec2(0.8, -0.6)
@@ -21,6 +21,11 @@ pub table Blast | nearest: F32 | farthest: F32 | thrown: Int {
 }
 
 pub fn throw(edit terrain: Terrain, splash: Splash, blast: Blast, seed: Int) {
+  claim wore_nothing(old terrain.columns, terrain.columns)
+  claim every cell: Cell {
+    cell == splash.cell or terrain.columns[cell].loose_ash >= old terrain.columns[cell].loose_ash
+  }
+
   for part in 0..2 {
     dice = (seed * 2 + part) * 3
     reach = blast.nearest + (blast.farthest - blast.nearest) * random(dice) * random(dice + 1)
@@ -34,6 +39,13 @@ pub fn throw(edit terrain: Terrain, splash: Splash, blast: Blast, seed: Int) {
 pub const slump_turns = 7
 
 pub fn slump(edit terrain: Terrain, turn: Size) {
+  claim wore_nothing(old terrain.columns, terrain.columns)
+
+  // Ash slides only downhill, and never piles up higher than where it came from.
+  claim before Terrain.move_ash(now, from, to, most) {
+    top_of(now.columns[to]) + most < top_of(now.columns[from]) - most
+  }
+
   for cell in turn % slump_turns..grid.cell_count by slump_turns {
     if terrain.columns[cell].loose_ash < centimeter or grid.is_on_rim(cell) { continue }
     for k in 0..8 {

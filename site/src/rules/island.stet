@@ -1,12 +1,12 @@
 // The island through time: its vent, its calendar, and the order in which the rules take turns.
 import ./ash
 import ./coast { Coast }
-import ./column { centimeter }
-import ./grid { Cell }
+import ./column { Column, centimeter }
+import ./grid { Cell, width }
 import ./lava { Flows, Splash }
 import ./seabed
 import ./swell { Strength }
-import ./terrain { Terrain }
+import ./terrain { Terrain, wore_nothing }
 import ./waves
 
 pub const ticks_per_second = 60
@@ -39,6 +39,27 @@ pub type Island {
   // The chart has one coast for each century that has passed, in order.
   claim @coasts.size == @year / 100
   claim every k in 0..@coasts.size { @coasts[k].year == (k + 1) * 100 }
+  // Whatever happens, the heart of an island isn't worn away.
+  claim every pub method {
+    every cell: Cell {
+      if is_inland(old @terrain.columns, cell) {
+        @terrain.columns[cell].rock >= old @terrain.columns[cell].rock
+      }
+    }
+  }
+
+// The cell and its four neighbors would be dry even without their lava and loose ash.
+spec fn is_inland(columns: [Column], cell: Cell) -> Bool {
+  stands_firm(columns, cell)
+    and stands_firm(columns, cell - 1)
+    and stands_firm(columns, cell + 1)
+    and stands_firm(columns, cell - width)
+    and stands_firm(columns, cell + width)
+}
+
+spec fn stands_firm(columns: [Column], cell: Int) -> Bool {
+  columns.get(cell) is some(here) and here.seabed + here.buried_ash + here.rock >= 0
+}
 
 pub fn Island.new() -> Island {
   terrain = Terrain(seabed.height_at)
@@ -55,6 +76,38 @@ pub fn Island.tick(edit self, vent: Cell?, is_hurried: Bool = false) {
   claim @terrain.erupted == old @terrain.erupted + lava_steps_per_tick * fed_by(vent)
   claim @coasts.starts_with(old @coasts)
 
+  // Lava and gravity wear nothing away. Nothing else changes the terrain but the waves, which come
+  // once a year and take only what's exposed to them.
+  spec settled = as_settled(old self, vent).terrain
+  claim wore_nothing(old @terrain.columns, settled.columns)
+  claim if @year == old @year {
+    identical(@terrain, settled)
+  } else {
+    @year == old @year + 1 and waves.took_only_what_was_exposed(settled.columns, @terrain.columns)
+  }
+
+  claim never uses Terrain.grind except [waves.erode]
+  claim never uses Terrain.move_ash except [waves.erode, ash.slump, ash.throw]
+
+  @settle(vent)
+  @days += @days_per_tick(is_hurried)
+  if @days >= days_per_year {
+    @days -= days_per_year
+    @pass_year()
+  }
+}
+
+// For claims: the island as the waves find it, partway through a tick.
+fn as_settled(take island: Island, vent: Cell?) -> Island {
+  island.settle(vent)
+  island
+}
+
+// Lava and gravity take their turns.
+fn Island.settle(edit self, vent: Cell?) {
+  claim @terrain.erupted == old @terrain.erupted + lava_steps_per_tick * fed_by(vent)
+  claim wore_nothing(old @terrain.columns, @terrain.columns)
+
   @ticks += 1
   @quiet_ticks = if vent is none { @quiet_ticks + 1 } else { 0 }
   @splashes.clear()
@@ -66,12 +119,6 @@ pub fn Island.tick(edit self, vent: Cell?, is_hurried: Bool = false) {
 
   for cell in @flows.molten { @ages[cell] = 0 }
   ash.slump(edit @terrain, @ticks)
-
-  @days += @days_per_tick(is_hurried)
-  if @days >= days_per_year {
-    @days -= days_per_year
-    @pass_year()
-  }
 }
 
 fn Island.days_per_tick(self, is_hurried: Bool) -> Size {
@@ -81,6 +128,7 @@ fn Island.days_per_tick(self, is_hurried: Bool) -> Size {
 
 fn Island.step_lava(edit self, vent: Cell?) {
   claim @terrain.erupted == old @terrain.erupted + fed_by(vent)
+  claim wore_nothing(old @terrain.columns, @terrain.columns)
 
   if vent is some(cell) {
     for k in 0..9 {
@@ -103,6 +151,9 @@ fn are_close(a: Cell, b: Cell) -> Bool {
 }
 
 fn Island.pass_year(edit self) {
+  claim @year == old @year + 1
+  claim waves.took_only_what_was_exposed(old @terrain.columns, @terrain.columns)
+
   @swell = waves.erode(edit @terrain, @year)
   @year += 1
   if @year % 100 == 0 { @coasts.push(coast.chart(@terrain, @year)) }

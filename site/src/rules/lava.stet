@@ -2,7 +2,7 @@
 // stiffens, which sends more through the fast lanes, and those stay hot under their roofs.
 import ./column { Amount, Column, centimeter, meter }
 import ./grid { Cell, Step }
-import ./terrain { Terrain }
+import ./terrain { Terrain, wore_nothing }
 
 // Lava this thin clings to the ground.
 const film = 20 * centimeter
@@ -38,6 +38,8 @@ pub fn Flows.feed(edit self, edit terrain: Terrain, cell: Cell, lava: Amount) {
 }
 
 pub fn Flows.step(edit self, edit terrain: Terrain) -> List<Splash> {
+  claim wore_nothing(old terrain.columns, terrain.columns)
+
   @turn += 1
   count = @molten.size
   for k in 0..count {
@@ -59,6 +61,8 @@ pub fn Flows.step(edit self, edit terrain: Terrain) -> List<Splash> {
 }
 
 fn Flows.spread(edit self, edit terrain: Terrain, from: Cell) {
+  claim wore_nothing(old terrain.columns, terrain.columns)
+
   if terrain.columns[from].lava <= film or terrain.columns[from].is_wet() { return }
   for k in 0..8 {
     step = grid.steps[(k + @turn) % 8]

@@ -15,6 +15,17 @@ pub type Terrain {
   claim @columns.size == grid.cell_count
   // Everything that has erupted is still here.
   claim @columns.sum(material_in) == @erupted
+  claim every method except [grind] { wore_nothing(old @columns, @columns) }
+
+// No rock has gone, and no buried ash has come loose.
+pub spec fn wore_nothing(before: [Column], after: [Column]) -> Bool {
+  before.size == grid.cell_count and after.size == grid.cell_count and every cell: Cell {
+    after[cell].seabed == before[cell].seabed
+      and after[cell].buried_ash >= before[cell].buried_ash
+      and after[cell].rock >= before[cell].rock
+      and after[cell].rock + after[cell].roof >= before[cell].rock + before[cell].roof
+  }
+}
 
 pub fn Terrain.new(seabed_at: fn(Cell) -> Int) -> Terrain {
   claim result.erupted == 0

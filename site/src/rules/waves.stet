@@ -45,22 +45,21 @@ spec fn kept_what_is_covered(before: Column, after: Column) -> Bool {
     and (if after.lava > 0 or after.rock > 0 { after.buried_ash == before.buried_ash })
 }
 
+// All that a year of waves may do.
+pub spec fn took_only_what_was_exposed(before: [Column], after: [Column]) -> Bool {
+  before.size == grid.cell_count and after.size == grid.cell_count and every cell: Cell {
+    (is_exposed(before, cell) or lost_nothing(before[cell], after[cell]))
+      and kept_what_is_covered(before[cell], after[cell])
+  }
+}
+
 // Returns the swell that did the work.
 pub fn erode(edit terrain: Terrain, year: Size) -> List<Strength> {
-  spec before = old terrain.columns
-  claim every cell: Cell {
-    is_exposed(before, cell) or lost_nothing(before[cell], terrain.columns[cell])
-  }
-
-  claim every cell: Cell { kept_what_is_covered(before[cell], terrain.columns[cell]) }
+  claim took_only_what_was_exposed(old terrain.columns, terrain.columns)
 
   strengths = swell.over(terrain)
   for hit in find_hits(terrain, strengths) {
-    invariant every cell: Cell {
-      is_exposed(before, cell) or lost_nothing(before[cell], terrain.columns[cell])
-    }
-
-    invariant every cell: Cell { kept_what_is_covered(before[cell], terrain.columns[cell]) }
+    invariant took_only_what_was_exposed(old terrain.columns, terrain.columns)
 
     to = drift(hit.cell, year)
     strike(edit terrain, hit, to, strengths[to])
