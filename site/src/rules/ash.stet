@@ -4,7 +4,7 @@ import shading { Vec2, direction, random, round, vec2 }
 import ./column { Amount, centimeter, top_of }
 import ./grid { Cell }
 import ./lava { Splash }
-import ./terrain { Terrain, wore_nothing }
+import ./terrain { Terrain, has_same_lava, wore_nothing }
 
 // The wind and the swell both come from the southwest.
 pub const wind: Vec2 = vec2(0.8, -0.6)
@@ -21,6 +21,7 @@ pub table Blast | nearest: F32 | farthest: F32 | thrown: Int {
 }
 
 pub fn throw(edit terrain: Terrain, splash: Splash, blast: Blast, seed: Int) {
+  claim has_same_lava(old terrain.columns, terrain.columns)
   claim wore_nothing(old terrain.columns, terrain.columns)
   claim every cell: Cell {
     cell == splash.cell or terrain.columns[cell].loose_ash >= old terrain.columns[cell].loose_ash
@@ -39,6 +40,7 @@ pub fn throw(edit terrain: Terrain, splash: Splash, blast: Blast, seed: Int) {
 pub const slump_turns = 7
 
 pub fn slump(edit terrain: Terrain, turn: Size) {
+  claim has_same_lava(old terrain.columns, terrain.columns)
   claim wore_nothing(old terrain.columns, terrain.columns)
 
   // Ash slides only downhill, and never piles up higher than where it came from.

@@ -37,12 +37,16 @@ pub fn Column.new(seabed: Int) -> Column { Column { seabed } }
 
 // ## Measuring
 
-// Claims use these two, whose sums can't overflow.
+// Claims use these three, whose sums can't overflow.
 pub spec fn material_in(here: Column) -> Int {
   here.lava + here.rock + here.roof + here.loose_ash + here.buried_ash
 }
 
 pub spec fn top_of(here: Column) -> Int { here.seabed + material_in(here) }
+
+pub spec fn floor_of(here: Column) -> Int {
+  here.seabed + here.buried_ash + here.rock + here.loose_ash
+}
 
 pub fn Column.all_rock(self) -> Int { @rock + @roof }
 pub fn Column.all_ash(self) -> Int { @buried_ash + @loose_ash }
@@ -87,15 +91,22 @@ pub fn Column.take_lava(edit self, most: Amount) -> Melt {
   Melt { lava, heat }
 }
 
+// The column lost up to `most` of its heat, and just as much lava hardened as that calls for.
+pub spec fn has_cooled(before: Column, after: Column, most: Int) -> Bool {
+  heat_lost = min(most, before.heat)
+  hardened = max(heat_lost / heat_per_crust, before.lava - (before.heat - heat_lost) / setting_heat)
+  after.lava == before.lava - hardened
+    and after.heat == (if after.lava == 0 { 0 } else { before.heat - heat_lost })
+    and after.rock + after.roof == before.rock + before.roof + hardened
+    and after.roof == (if after.lava == 0 { 0 } else { before.roof + heat_lost / heat_per_crust })
+    and after.loose_ash == before.loose_ash
+    and after.buried_ash == before.buried_ash
+}
+
 // Takes away up to `most` of the heat. The surface chills into a roof, and whatever the remaining
 // heat can't keep molten sets on the floor.
 pub fn Column.cool(edit self, most: Amount) {
-  spec heat_lost = min(most, old @heat)
-  spec hardened =
-    max(heat_lost / heat_per_crust, old @lava - (old @heat - heat_lost) / setting_heat)
-  claim @lava == old @lava - hardened
-  claim @heat == (if @lava == 0 { 0 } else { old @heat - heat_lost })
-  claim @all_rock() == old @all_rock() + hardened and @all_ash() == old @all_ash()
+  claim has_cooled(old self, self, most)
 
   // Lava never hardens for nothing, and rock never melts.
   claim @lava <= old @lava and (if most == 0 { identical(self, old self) })
@@ -110,10 +121,16 @@ pub fn Column.cool(edit self, most: Amount) {
   if molten == 0 { @rock += replace(edit @roof, 0) }
 }
 
+pub spec fn has_shattered(before: Column, after: Column) -> Bool {
+  after.lava == 0
+    and after.loose_ash == before.loose_ash + before.lava
+    and after.rock + after.roof == before.rock + before.roof
+}
+
 // Lava that meets water loses all of its heat at once, and shatters.
 pub fn Column.quench(edit self) {
-  claim if old (@seabed + @buried_ash + @rock + @loose_ash) < 0 {
-    @lava == 0 and @loose_ash == old @loose_ash + old @lava and @all_rock() == old @all_rock()
+  claim if floor_of(old self) < 0 {
+    has_shattered(old self, self)
   } else {
     identical(self, old self)
   }

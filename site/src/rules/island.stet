@@ -39,6 +39,7 @@ pub type Island {
   // The chart has one coast for each century that has passed, in order.
   claim @coasts.size == @year / 100
   claim every k in 0..@coasts.size { @coasts[k].year == (k + 1) * 100 }
+  claim lava.lists_the_lava(@flows.molten, @terrain.columns)
   // Whatever happens, the heart of an island isn't worn away.
   claim every pub method {
     every cell: Cell {
@@ -86,6 +87,12 @@ pub fn Island.tick(edit self, vent: Cell?, is_hurried: Bool = false) {
     @year == old @year + 1 and waves.took_only_what_was_exposed(settled.columns, @terrain.columns)
   }
 
+  // Lava flows and hardens only in its steps.
+  claim Flows.step.calls.size == lava_steps_per_tick
+  claim never uses Terrain.move_lava except [Flows.step]
+  claim never uses Terrain.cool except [Flows.step]
+  claim never uses Terrain.quench except [Flows.step]
+  claim never uses Terrain.break_roof except [Flows.step]
   claim never uses Terrain.grind except [waves.erode]
   claim never uses Terrain.move_ash except [waves.erode, ash.slump, ash.throw]
 

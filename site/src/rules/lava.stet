@@ -1,7 +1,7 @@
 // How lava flows and cools. Nothing here lays out a bank, a tube or a lobe. Slow lava cools and
 // stiffens, which sends more through the fast lanes, and those stay hot under their roofs.
-import ./column { Amount, Column, centimeter, meter }
-import ./grid { Cell, Step }
+import ./column { Amount, Column, centimeter, floor_of, has_cooled, has_shattered, meter }
+import ./grid { Cell, Step, width }
 import ./terrain { Terrain, wore_nothing }
 
 // Lava this thin clings to the ground.
@@ -22,46 +22,78 @@ const sky_loss = 35_000
 const halving_roof = 8 * centimeter
 const edge_loss = 5000
 
-// `molten` lists each cell that has lava once, so that a step needn't visit the whole map.
+// `molten` lists the cells that have lava, so that a step needn't visit the whole map.
 pub type Flows { pub readonly molten: List<Cell> = [], turn: Size = 0 }
 
 pub fn Flows.new() -> Flows { Flows {} }
+
+// A cell that was left out would never cool, and one that was listed twice would cool twice.
+pub spec fn lists_the_lava(molten: [Cell], columns: [Column]) -> Bool {
+  columns.size == grid.cell_count
+    and molten.all_distinct(cell => cell)
+    and (every cell in molten { columns[cell].lava > 0 and not grid.is_on_rim(cell) })
+    and (every cell: Cell { columns[cell].lava == 0 or molten.has(cell) })
+}
 
 // Lava that has just met the water, and the ash that it became.
 pub data Splash { cell: Cell, ash: Amount }
 
 pub fn Flows.feed(edit self, edit terrain: Terrain, cell: Cell, lava: Amount) {
   require lava > 0 and not grid.is_on_rim(cell)
+  proved require lists_the_lava(@molten, terrain.columns)
+  claim lists_the_lava(@molten, terrain.columns)
 
   if terrain.columns[cell].lava == 0 { @molten.push(cell) }
   terrain.erupt(cell, lava)
 }
 
 pub fn Flows.step(edit self, edit terrain: Terrain) -> List<Splash> {
+  proved require lists_the_lava(@molten, terrain.columns)
+  claim lists_the_lava(@molten, terrain.columns)
   claim wore_nothing(old terrain.columns, terrain.columns)
+
+  // The lava flows, and then each column of it loses its heat.
+  spec flowed = as_flowed(old self, old terrain).columns
+  claim only_flowed(old terrain.columns, flowed)
+  claim every cell: Cell { lost_its_heat(flowed, terrain.columns, cell) }
+
+  @flow_on(edit terrain)
+  @chill(edit terrain)
+}
+
+// For claims: the terrain partway through a step.
+fn as_flowed(take flows: Flows, take terrain: Terrain) -> Terrain {
+  proved require lists_the_lava(flows.molten, terrain.columns)
+
+  flows.flow_on(edit terrain)
+  terrain
+}
+
+// ## Flowing
+
+// No heat was lost, and no lava hardened.
+spec fn only_flowed(before: [Column], after: [Column]) -> Bool {
+  wore_nothing(before, after)
+    and after.sum(here => here.heat) == before.sum(here => here.heat)
+    and after.sum(here => here.lava) == before.sum(here => here.lava)
+}
+
+fn Flows.flow_on(edit self, edit terrain: Terrain) {
+  proved require lists_the_lava(@molten, terrain.columns)
+  claim lists_the_lava(@molten, terrain.columns)
+  claim only_flowed(old terrain.columns, terrain.columns)
 
   @turn += 1
   count = @molten.size
   for k in 0..count {
     @spread(edit terrain, @molten[if @turn % 2 == 0 { k } else { count - 1 - k }])
   }
-
-  var splashes = List<Splash>()
-  for cell in @molten {
-    if terrain.columns[cell].is_wet() {
-      splashes.push(Splash { cell, ash: terrain.columns[cell].lava })
-      terrain.quench(cell)
-    } else {
-      terrain.cool(cell, heat_loss(terrain.columns[cell], open_sides(terrain, cell)))
-    }
-  }
-
-  @molten.retain(cell => terrain.columns[cell].lava > 0)
-  splashes
 }
 
 fn Flows.spread(edit self, edit terrain: Terrain, from: Cell) {
-  claim wore_nothing(old terrain.columns, terrain.columns)
+  proved require lists_the_lava(@molten, terrain.columns) and not grid.is_on_rim(from)
+  claim lists_the_lava(@molten, terrain.columns) and @molten.starts_with(old @molten)
+  claim only_flowed(old terrain.columns, terrain.columns)
 
   if terrain.columns[from].lava <= film or terrain.columns[from].is_wet() { return }
   for k in 0..8 {
@@ -100,6 +132,101 @@ fn flow(from: Column, to: Column, step: Step, toughness: Int, breaks_over: Bool)
   max(min(push * 3 / 4, (from.lava - film) * percent_moving / 100), 0) * warmth / 1000
 }
 
+// ## Cooling
+
+// Lava in the water shattered, and lava on land cooled by its roof and its open sides. The columns
+// take turns, so a neighbor that set in this same step may or may not have counted as open.
+spec fn lost_its_heat(before: [Column], after: [Column], cell: Cell) -> Bool {
+  require cell < before.size and cell < after.size
+
+  (was, now) = (before[cell], after[cell])
+  if was.lava == 0 { return identical(now, was) }
+  if floor_of(was) < 0 { return has_shattered(was, now) }
+  any sides: u8 {
+    edges(before, cell) <= sides <= edges(after, cell)
+      and has_cooled(was, now, heat_loss(was, sides))
+  }
+}
+
+// How many of a cell's eight neighbors have no lava.
+spec fn edges(columns: [Column], cell: Cell) -> Int {
+  opaque
+
+  claim 0 <= result <= 8
+
+  edge(columns, cell - width - 1)
+    + edge(columns, cell - width)
+    + edge(columns, cell - width + 1)
+    + edge(columns, cell - 1)
+    + edge(columns, cell + 1)
+    + edge(columns, cell + width - 1)
+    + edge(columns, cell + width)
+    + edge(columns, cell + width + 1)
+}
+
+spec fn edge(columns: [Column], cell: Int) -> Int {
+  if columns.get(cell) is some(here) and here.lava > 0 { 0 } else { 1 }
+}
+
+spec fn has_no_new_lava(before: [Column], after: [Column]) -> Bool {
+  before.size == grid.cell_count
+    and after.size == grid.cell_count
+    and every cell: Cell { after[cell].lava <= before[cell].lava }
+}
+
+proof fn edges_only_open(before: [Column], after: [Column], cell: Cell) {
+  require has_no_new_lava(before, after)
+  claim edges(before, cell) <= edges(after, cell)
+
+  unfold edges(before, cell)
+  unfold edges(after, cell)
+}
+
+fn Flows.chill(edit self, edit terrain: Terrain) -> List<Splash> {
+  proved require lists_the_lava(@molten, terrain.columns)
+  claim lists_the_lava(@molten, terrain.columns)
+  claim wore_nothing(old terrain.columns, terrain.columns)
+  claim every cell: Cell { lost_its_heat(old terrain.columns, terrain.columns, cell) }
+
+  var splashes = List<Splash>()
+  for done, cell in @molten {
+    invariant every other: Cell {
+      if @molten[..done].has(other) {
+        lost_its_heat(old terrain.columns, terrain.columns, other)
+      } else {
+        identical(terrain.columns[other], old terrain.columns[other])
+      }
+    }
+
+    invariant has_no_new_lava(old terrain.columns, terrain.columns)
+
+    spec turn = terrain.columns
+    prove not @molten[..done].has(cell)
+    proof edges_only_open(old terrain.columns, turn, cell)
+    if terrain.columns[cell].is_wet() {
+      splashes.push(Splash { cell, ash: terrain.columns[cell].lava })
+      terrain.quench(cell)
+    } else {
+      terrain.cool(cell, heat_loss(terrain.columns[cell], open_sides(terrain, cell)))
+      spec sides = u8(edges(turn, cell))
+      prove has_cooled(turn[cell], terrain.columns[cell], heat_loss(turn[cell], sides))
+    }
+
+    prove has_no_new_lava(turn, terrain.columns)
+    proof edges_only_open(turn, terrain.columns, cell)
+    prove every other in @molten[..done] {
+      lost_its_heat(old terrain.columns, terrain.columns, other)
+    } by {
+      prove lost_its_heat(old terrain.columns, turn, other)
+      prove identical(turn[other], terrain.columns[other])
+      edges_only_open(turn, terrain.columns, other)
+    }
+  }
+
+  @molten.retain(cell => terrain.columns[cell].lava > 0)
+  splashes
+}
+
 // Heat goes to the sky, out through the flow's edges, and slowly into the ground.
 fn heat_loss(here: Column, open_sides: Amount) -> Amount {
   sky_loss * 100 / (100 + here.roof * 100 / halving_roof) + edge_loss * open_sides + here.lava / 50
@@ -108,9 +235,13 @@ fn heat_loss(here: Column, open_sides: Amount) -> Amount {
 pub proof fn roofs_insulate_and_edges_chill(bare: Column, roofed: Column, sides: u8) {
   require bare.lava == roofed.lava and bare.roof <= roofed.roof
   claim heat_loss(roofed, sides) <= heat_loss(bare, sides)
+  claim if roofed.roof <= 1000 * meter { heat_loss(roofed, sides) > 0 }
+  claim heat_loss(bare, sides) < heat_loss(bare, sides + 1)
   claim if sides > 0 { heat_loss(bare, 0) < heat_loss(bare, sides) }
 }
 
 fn open_sides(terrain: Terrain, cell: Cell) -> Amount {
+  claim result == edges(terrain.columns, cell)
+
   grid.steps.count(step => terrain.columns[cell + step.offset].lava == 0)
 }

@@ -47,6 +47,21 @@ test "lava that's no longer fed all hardens, and the list of molten cells follow
   expect flows.molten.is_empty() and terrain.tally().lava == 0
 }
 
+test "a step chills a sheet of lava most at its corners, and least in its middle" {
+  var terrain = Terrain(_ => 0), flows = Flows()
+  for k in 0..9 {
+    flows.feed(edit terrain, grid.shifted(grid.middle, k % 3, k / 3), film)
+  }
+
+  _ = flows.step(edit terrain)
+
+  // Each cell loses 35,000 to the sky, 400 to the ground, and 5,000 through each open side.
+  sheet = List.filled_by(9, k => terrain.columns[grid.shifted(grid.middle, k % 3, k / 3)])
+  expect sheet.map(here => film * column.fresh_heat - here.heat)
+    == [60_400, 50_400, 60_400, 50_400, 35_400, 50_400, 60_400, 50_400, 60_400]
+  expect sheet.map(here => Int(here.roof)) == [60, 50, 60, 50, 35, 50, 60, 50, 60]
+}
+
 fn pool(depth: Int, heat_lost: Int) -> Column {
   var here = Column(0)
   here.add_lava(column.Melt.fresh(depth))

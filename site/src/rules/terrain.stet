@@ -16,6 +16,15 @@ pub type Terrain {
   // Everything that has erupted is still here.
   claim @columns.sum(material_in) == @erupted
   claim every method except [grind] { wore_nothing(old @columns, @columns) }
+  claim every method except [erupt, move_lava, cool, quench] {
+    has_same_lava(old @columns, @columns)
+  }
+
+pub spec fn has_same_lava(before: [Column], after: [Column]) -> Bool {
+  before.size == grid.cell_count and after.size == grid.cell_count and every cell: Cell {
+    after[cell].lava == before[cell].lava and after[cell].heat == before[cell].heat
+  }
+}
 
 // No rock has gone, and no buried ash has come loose.
 pub spec fn wore_nothing(before: [Column], after: [Column]) -> Bool {
@@ -28,7 +37,7 @@ pub spec fn wore_nothing(before: [Column], after: [Column]) -> Bool {
 }
 
 pub fn Terrain.new(seabed_at: fn(Cell) -> Int) -> Terrain {
-  claim result.erupted == 0
+  claim result.erupted == 0 and every here in result.columns { here.lava == 0 }
 
   var columns = List<Column>()
   for cell in 0..grid.cell_count { columns.push(Column(seabed_at(cell))) }

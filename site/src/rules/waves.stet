@@ -40,6 +40,7 @@ spec fn lost_nothing(before: Column, after: Column) -> Bool {
 spec fn kept_what_is_covered(before: Column, after: Column) -> Bool {
   after.seabed == before.seabed
     and after.lava == before.lava
+    and after.heat == before.heat
     and after.roof == before.roof
     and (if after.lava > 0 { after.rock == before.rock })
     and (if after.lava > 0 or after.rock > 0 { after.buried_ash == before.buried_ash })
