@@ -1,12 +1,12 @@
 // The island through time: its vent, its calendar, and the order in which the rules take turns.
 import ./ash
 import ./coast { Coast }
-import ./column { Column, centimeter }
+import ./column { Column, centimeter, top_of }
 import ./grid { Cell, width }
 import ./lava { Flows, Splash }
 import ./seabed
 import ./swell { Strength }
-import ./terrain { Terrain, wore_nothing }
+import ./terrain { Terrain, has_same_lava, wore_nothing }
 import ./waves
 
 pub const ticks_per_second = 60
@@ -40,6 +40,9 @@ pub type Island {
   claim @coasts.size == @year / 100
   claim every k in 0..@coasts.size { @coasts[k].year == (k + 1) * 100 }
   claim lava.lists_the_lava(@flows.molten, @terrain.columns)
+  // Nothing grows on lava.
+  claim @ages.size == grid.cell_count
+  claim every cell: Cell { @terrain.columns[cell].lava == 0 or @ages[cell] == 0 }
   // Whatever happens, the heart of an island isn't worn away.
   claim every pub method {
     every cell: Cell {
@@ -87,6 +90,13 @@ pub fn Island.tick(edit self, vent: Cell?, is_hurried: Bool = false) {
     @year == old @year + 1 and waves.took_only_what_was_exposed(settled.columns, @terrain.columns)
   }
 
+  // New rock is bare, whatever grew there before.
+  claim every cell: Cell {
+    if has_new_rock(old @terrain.columns[cell], settled.columns[cell]) {
+      @ages[cell] <= @year - old @year
+    }
+  }
+
   // Lava flows and hardens only in its steps.
   claim Flows.step.calls.size == lava_steps_per_tick
   claim never uses Terrain.move_lava except [Flows.step]
@@ -104,6 +114,19 @@ pub fn Island.tick(edit self, vent: Cell?, is_hurried: Bool = false) {
   }
 }
 
+spec fn has_new_rock(before: Column, after: Column) -> Bool {
+  after.rock + after.roof > before.rock + before.roof
+}
+
+// Lava sets ages back to nothing, and does so wherever it leaves rock.
+spec fn cleared_new_rock(before: Island, after: Island) -> Bool {
+  every cell: Cell {
+    after.ages[cell] == 0
+      or (after.ages[cell] == before.ages[cell]
+        and not has_new_rock(before.terrain.columns[cell], after.terrain.columns[cell]))
+  }
+}
+
 // For claims: the island as the waves find it, partway through a tick.
 fn as_settled(take island: Island, vent: Cell?) -> Island {
   island.settle(vent)
@@ -114,6 +137,7 @@ fn as_settled(take island: Island, vent: Cell?) -> Island {
 fn Island.settle(edit self, vent: Cell?) {
   claim @terrain.erupted == old @terrain.erupted + lava_steps_per_tick * fed_by(vent)
   claim wore_nothing(old @terrain.columns, @terrain.columns)
+  claim cleared_new_rock(old self, self)
 
   @ticks += 1
   @quiet_ticks = if vent is none { @quiet_ticks + 1 } else { 0 }
@@ -124,7 +148,6 @@ fn Island.settle(edit self, vent: Cell?) {
     @step_lava(vent)
   }
 
-  for cell in @flows.molten { @ages[cell] = 0 }
   ash.slump(edit @terrain, @ticks)
 }
 
@@ -136,16 +159,48 @@ fn Island.days_per_tick(self, is_hurried: Bool) -> Size {
 fn Island.step_lava(edit self, vent: Cell?) {
   claim @terrain.erupted == old @terrain.erupted + fed_by(vent)
   claim wore_nothing(old @terrain.columns, @terrain.columns)
+  claim cleared_new_rock(old self, self)
 
-  if vent is some(cell) {
-    for k in 0..9 {
-      invariant @terrain.erupted == old @terrain.erupted + k * vent_flow
+  if vent is some(cell) { feed_vent(edit @flows, edit @terrain, cell) }
+  splashes = @flows.step(edit @terrain)
+  clear_plants(edit @ages, @flows.covered)
+  prove cleared_new_rock(old self, self)
+  @blast(splashes, vent)
+}
 
-      @flows.feed(edit @terrain, grid.shifted(cell, k % 3 - 1, k / 3 - 1), vent_flow)
-    }
+fn feed_vent(edit flows: Flows, edit terrain: Terrain, vent: Cell) {
+  proved require lava.lists_the_lava(flows.molten, terrain.columns)
+  claim lava.lists_the_lava(flows.molten, terrain.columns)
+  claim terrain.erupted == old terrain.erupted + 9 * vent_flow
+  claim wore_nothing(old terrain.columns, terrain.columns)
+  claim every cell: Cell {
+    not has_new_rock(old terrain.columns[cell], terrain.columns[cell])
   }
 
-  for splash in @flows.step(edit @terrain) {
+  for k in 0..9 {
+    invariant terrain.erupted == old terrain.erupted + k * vent_flow
+
+    flows.feed(edit terrain, grid.shifted(vent, k % 3 - 1, k / 3 - 1), vent_flow)
+  }
+}
+
+fn clear_plants(edit ages: List<Size>, covered: [Cell]) {
+  proved require ages.size == grid.cell_count
+  claim ages.size == grid.cell_count
+  claim every cell: Cell {
+    ages[cell] == (if covered.has(cell) { 0 } else { old ages[cell] })
+  }
+
+  for cell in covered { ages[cell] = 0 }
+}
+
+// Steam throws the ash of the lava that has just met the water.
+fn Island.blast(edit self, splashes: [Splash], vent: Cell?) {
+  claim @terrain.erupted == old @terrain.erupted
+  claim wore_nothing(old @terrain.columns, @terrain.columns)
+  claim has_same_lava(old @terrain.columns, @terrain.columns)
+
+  for splash in splashes {
     is_at_vent = vent is some(cell) and are_close(cell, splash.cell)
     ash.throw(edit @terrain, splash, if is_at_vent { :at_vent } else { :at_shore }, @blasts)
     @blasts += 1
@@ -160,11 +215,15 @@ fn are_close(a: Cell, b: Cell) -> Bool {
 fn Island.pass_year(edit self) {
   claim @year == old @year + 1
   claim waves.took_only_what_was_exposed(old @terrain.columns, @terrain.columns)
+  claim every cell: Cell {
+    here = @terrain.columns[cell]
+    @ages[cell] == (if top_of(here) >= 0 and here.lava == 0 { old @ages[cell] + 1 } else { 0 })
+  }
 
   @swell = waves.erode(edit @terrain, @year)
   @year += 1
   if @year % 100 == 0 { @coasts.push(coast.chart(@terrain, @year)) }
   for cell, here in @terrain.columns {
-    @ages[cell] = if here.is_underwater() { 0 } else { @ages[cell] + 1 }
+    @ages[cell] = if here.is_underwater() or here.lava > 0 { 0 } else { @ages[cell] + 1 }
   }
 }

@@ -32,6 +32,42 @@ test "a long eruption leaves an island of rock, which dwindles for centuries and
   expect areas[16] == 0 and island.terrain.erupted == 20 * 60 * 4 * 9 * vent_flow
 }
 
+// An island of rock in its 150th year, by when it's green, and the waves have cut into it.
+fn green_island() -> Island {
+  var island = Island()
+  run(edit island, 14, grid.middle)
+  while island.year < 150 { island.tick(none) }
+  island
+}
+
+test "new lava clears the plants that it reaches, however thin it is, and spares the rest" {
+  set_time_limit(120s)
+  green = green_island()
+  expect green.ages[grid.middle] > 100
+
+  var island = copy green
+  for _ in 0..3 * ticks_per_second {
+    island.tick(grid.middle)
+    expect island.flows.molten.all(cell => island.ages[cell] == 0)
+  }
+
+  years = island.year - green.year
+  var cleared = 0, spared = 0
+  for cell, was in green.terrain.columns {
+    now = island.terrain.columns[cell]
+    if green.ages[cell] < 100 { continue }
+    if now.lava > 0 or now.all_rock() > was.all_rock() {
+      expect island.ages[cell] <= years
+      cleared += 1
+    } else if now == was {
+      expect island.ages[cell] == green.ages[cell] + years
+      spared += 1
+    }
+  }
+
+  expect years == 3 and cleared > 50 and spared > 50
+}
+
 test "a vent can be fed in any corner of the map" {
   var island = Island()
   run(edit island, 1, each(0, grid.width - 1, grid.cell_count - grid.width, grid.cell_count - 1))

@@ -23,7 +23,12 @@ const halving_roof = 8 * centimeter
 const edge_loss = 5000
 
 // `molten` lists the cells that have lava, so that a step needn't visit the whole map.
-pub type Flows { pub readonly molten: List<Cell> = [], turn: Size = 0 }
+// `covered` lists all that had any in the last step, even where it was so thin that it set at once.
+pub type Flows {
+  pub readonly molten: List<Cell> = [],
+  pub readonly covered: List<Cell> = [],
+  turn: Size = 0,
+}
 
 pub fn Flows.new() -> Flows { Flows {} }
 
@@ -56,9 +61,19 @@ pub fn Flows.step(edit self, edit terrain: Terrain) -> List<Splash> {
   spec flowed = as_flowed(old self, old terrain).columns
   claim only_flowed(old terrain.columns, flowed)
   claim every cell: Cell { lost_its_heat(flowed, terrain.columns, cell) }
+  claim lists_the_lava(@covered, flowed)
+    and kept_clear_of(@covered, old terrain.columns, terrain.columns)
 
   @flow_on(edit terrain)
+  @covered = @molten
   @chill(edit terrain)
+}
+
+// Each cell that isn't listed had no lava, and is just as it was.
+pub spec fn kept_clear_of(listed: [Cell], before: [Column], after: [Column]) -> Bool {
+  before.size == grid.cell_count and after.size == grid.cell_count and every cell: Cell {
+    listed.has(cell) or (before[cell].lava == 0 and identical(after[cell], before[cell]))
+  }
 }
 
 // For claims: the terrain partway through a step.
@@ -82,6 +97,7 @@ fn Flows.flow_on(edit self, edit terrain: Terrain) {
   proved require lists_the_lava(@molten, terrain.columns)
   claim lists_the_lava(@molten, terrain.columns)
   claim only_flowed(old terrain.columns, terrain.columns)
+  claim kept_clear_of(@molten, old terrain.columns, terrain.columns)
 
   @turn += 1
   count = @molten.size
@@ -94,6 +110,7 @@ fn Flows.spread(edit self, edit terrain: Terrain, from: Cell) {
   proved require lists_the_lava(@molten, terrain.columns) and not grid.is_on_rim(from)
   claim lists_the_lava(@molten, terrain.columns) and @molten.starts_with(old @molten)
   claim only_flowed(old terrain.columns, terrain.columns)
+  claim kept_clear_of(@molten, old terrain.columns, terrain.columns)
 
   if terrain.columns[from].lava <= film or terrain.columns[from].is_wet() { return }
   for k in 0..8 {

@@ -20,9 +20,12 @@ pub type Terrain {
     has_same_lava(old @columns, @columns)
   }
 
+// No lava has moved, cooled or hardened.
 pub spec fn has_same_lava(before: [Column], after: [Column]) -> Bool {
   before.size == grid.cell_count and after.size == grid.cell_count and every cell: Cell {
-    after[cell].lava == before[cell].lava and after[cell].heat == before[cell].heat
+    after[cell].lava == before[cell].lava
+      and after[cell].heat == before[cell].heat
+      and after[cell].rock + after[cell].roof <= before[cell].rock + before[cell].roof
   }
 }
 
