@@ -39,6 +39,12 @@ pub type Island {
   // The chart has one coast for each century that has passed, in order.
   claim @coasts.size == @year / 100
   claim every k in 0..@coasts.size { @coasts[k].year == (k + 1) * 100 }
+  // A coast is charted from the land as it stands at its century's end, and is never changed.
+  claim every method {
+    @coasts.starts_with(old @coasts) and every k in old @coasts.size..@coasts.size {
+      @coasts[k].year == @year and coast.is_coast_of(@terrain.columns, @coasts[k])
+    }
+  }
   claim lava.lists_the_lava(@flows.molten, @terrain.columns)
   // Nothing grows on lava.
   claim @ages.size == grid.cell_count
@@ -76,9 +82,8 @@ spec fn fed_by(vent: Cell?) -> Int {
 
 // `vent` is where lava is being fed, if it is.
 pub fn Island.tick(edit self, vent: Cell?, is_hurried: Bool = false) {
-  // Material arrives only while the vent is fed, and a charted coast is never changed.
+  // Material arrives only while the vent is fed.
   claim @terrain.erupted == old @terrain.erupted + lava_steps_per_tick * fed_by(vent)
-  claim @coasts.starts_with(old @coasts)
 
   // Lava and gravity wear nothing away. Nothing else changes the terrain but the waves, which come
   // once a year and take only what's exposed to them.

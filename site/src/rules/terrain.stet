@@ -1,7 +1,7 @@
 // All the columns of the map. Other modules decide what should move, but they can only move it
 // through these methods, so none of them can create or lose material.
 import shading { noise, random, vec2 }
-import ./column { Amount, Column, Melt, material_in }
+import ./column { Amount, Column, Melt, material_in, top_of }
 import ./grid { Cell }
 
 pub type Toughness = Int where 40 <= it <= 160
@@ -88,7 +88,7 @@ pub data Tally { lava: Int = 0, rock: Int = 0, ash: Int = 0, land: Int = 0 }
 
 pub fn Terrain.tally(self) -> Tally {
   claim result.lava + result.rock + result.ash == @erupted
-  claim result.land == @columns.count(here => not here.is_underwater())
+  claim result.land == @columns.count(here => top_of(here) >= 0)
 
   var tally = Tally {}
   for cell, here in @columns {

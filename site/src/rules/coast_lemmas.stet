@@ -1,0 +1,81 @@
+// Why walking from each shore that faces north finds all of the waterline.
+part of coast
+
+spec fn leads_nowhere_else(columns: [Column], seen: [Side]) -> Bool {
+  every side in seen { seen.has(next(columns, side)) }
+}
+
+spec fn has_north_shores(columns: [Column], seen: [Side], cells: Int) -> Bool {
+  every cell in 0..cells {
+    if is_shore(columns, Side { cell, facing: north }) { seen.has(Side { cell, facing: north }) }
+  }
+}
+
+spec fn previous(columns: [Column], side: Side) -> Side {
+  left = (side.facing + 3) % 4
+  behind = side.cell + sides[left]
+  if not is_dry(columns, behind) { return Side { cell: side.cell, facing: left } }
+  if not is_dry(columns, behind + sides[side.facing]) { return Side { ..side, cell: behind } }
+  Side { cell: behind + sides[side.facing], facing: (side.facing + 1) % 4 }
+}
+
+// A shore never ends or forks, in either direction.
+proof fn shore_goes_on(columns: [Column], side: Side) {
+  require is_shore(columns, side)
+  claim is_shore(columns, next(columns, side)) and previous(columns, next(columns, side)) == side
+  claim is_shore(columns, previous(columns, side))
+    and next(columns, previous(columns, side)) == side
+
+  cases side.facing
+}
+
+proof fn add_shore(
+  columns: [Column],
+  shores: [List<Point>],
+  seen: [Side],
+  shore: List<Point>,
+  trail: Trail,
+) {
+  require follows(columns, shore, trail.sides) and is_closed(columns, trail.sides)
+  require leads_nowhere_else(columns, seen)
+  require every side in seen { is_drawn(columns, shores, side) }
+  claim is_outline(columns, shore) and leads_nowhere_else(columns, seen + trail.sides)
+  claim every side in seen + trail.sides { is_drawn(columns, shores + [shore], side) }
+
+  prove every k, side in trail.sides { trail.sides.has(next(columns, side)) } by {
+    prove next(columns, side) == trail.sides[if k + 1 < trail.sides.size { k + 1 } else { 0 }]
+  }
+
+  prove every k, side in trail.sides { is_drawn(columns, shores + [shore], side) } by {
+    prove is_at_sea_level(columns, side, shore[k])
+  }
+}
+
+// Walking backward, a shore that doesn't face north takes you east, or along one line to the north
+// or the south. That can't go on forever.
+spec fn room_to_the_east(side: Side) -> Int {
+  width - side.cell % width - (if side.facing == 3 { 0 } else { 1 })
+}
+
+spec fn room_along(side: Side) -> Int {
+  if side.facing == 1 {
+    side.cell
+  } else if side.facing == 3 {
+    grid.cell_count - side.cell
+  } else {
+    grid.cell_count + 1
+  }
+}
+
+proof fn is_reached_from_the_north(columns: [Column], seen: [Side], side: Side) {
+  require leads_nowhere_else(columns, seen) and has_north_shores(columns, seen, grid.cell_count)
+  require is_shore(columns, side)
+  claim seen.has(side)
+  decreases (room_to_the_east(side), room_along(side))
+
+  shore_goes_on(columns, side)
+  before = previous(columns, side)
+  if side.facing != north and before.facing != north {
+    is_reached_from_the_north(columns, seen, before)
+  }
+}
