@@ -20,7 +20,7 @@ pub table Blast | nearest: F32 | farthest: F32 | thrown: Int {
   at_shore      | 1            | 12            | 700
 }
 
-pub fn throw(edit terrain: Terrain, splash: Splash, blast: Blast, seed: Int) {
+pub fn throw(edit terrain: Terrain, splash: Splash, blast: Blast, seed: u32) {
   claim has_same_lava(old terrain.columns, terrain.columns)
   claim wore_nothing(old terrain.columns, terrain.columns)
   claim every cell: Cell {
@@ -28,10 +28,12 @@ pub fn throw(edit terrain: Terrain, splash: Splash, blast: Blast, seed: Int) {
   }
 
   for part in 0..2 {
-    dice = (seed * 2 + part) * 3
+    dice = (Int(seed) * 2 + part) * 3
     reach = blast.nearest + (blast.farthest - blast.nearest) * random(dice) * random(dice + 1)
     flight = ((direction(random(dice + 2) * tau) + wind * 0.55) * reach).map(round)
-    landing = grid.shifted(splash.cell, flight.x.to_int_clamped(), flight.y.to_int_clamped())
+    east = flight.x.to_int_clamped(-grid.width, grid.width)
+    south = flight.y.to_int_clamped(-grid.height, grid.height)
+    landing = grid.shifted(splash.cell, east, south)
     terrain.move_ash(splash.cell, landing, splash.ash * blast.thrown / 2000)
   }
 }

@@ -10,7 +10,7 @@ fn shattered(ash: Amount) -> Terrain {
 test "blasts build a ring that's higher downwind" {
   var terrain = shattered(500 * meter)
   for seed in 0..500 {
-    throw(edit terrain, Splash { cell: grid.middle, ash: meter }, :at_vent, seed)
+    throw(edit terrain, Splash { cell: grid.middle, ash: meter }, :at_vent, u32(seed))
   }
 
   north = terrain.columns[..grid.middle - grid.width / 2].sum(here => here.loose_ash)

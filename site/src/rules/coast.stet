@@ -98,6 +98,8 @@ spec fn is_at_sea_level(columns: [Column], side: Side, point: Point) -> Bool {
 
 pub fn chart(terrain: Terrain, year: Int) -> Coast {
   claim result.year == year and is_coast_of(terrain.columns, result)
+  claim never panics
+  claim terminates
 
   // Every shore faces north somewhere, so those are the only places that a walk need start from.
   var shores = List<List<Point>>(), walked = Set<Cell>()
@@ -146,6 +148,9 @@ fn walk(terrain: Terrain, start: Cell, edit walked: Set<Cell>) -> (List<Point>, 
   while shore.is_empty() or cell != start or wet_side != north {
     invariant 0 <= wet_side < 4 and is_shore(terrain.columns, Side { cell, facing: wet_side })
     invariant follows(terrain.columns, shore, trail)
+    invariant trail.all_distinct(side => number_of(side))
+    invariant trail.size <= 4 * grid.cell_count
+    decreases 4 * grid.cell_count - trail.size
     invariant if trail.is_empty() {
       cell == start and wet_side == north
     } else {
@@ -160,6 +165,7 @@ fn walk(terrain: Terrain, start: Cell, edit walked: Set<Cell>) -> (List<Point>, 
     }
 
     spec side = Side { cell, facing: wet_side }
+    proof side_is_new(terrain.columns, shore, trail, side)
     spec trail = trail + [side]
     if wet_side == north { _ = walked.add(cell) }
     (seaward, forward) = (sides[wet_side], sides[(wet_side + 1) % 4])

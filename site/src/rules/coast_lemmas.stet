@@ -79,3 +79,23 @@ proof fn is_reached_from_the_north(columns: [Column], seen: [Side], side: Side) 
     is_reached_from_the_north(columns, seen, before)
   }
 }
+
+spec fn number_of(side: Side) -> Int { side.cell * 4 + side.facing }
+
+// Since a shore never forks, the first side that a walk meets again is the one that it started on.
+// There are only so many sides, so every walk ends.
+proof fn side_is_new(columns: [Column], shore: [Point], trail: [Side], side: Side) {
+  require follows(columns, shore, trail) and trail.all_distinct(one => number_of(one))
+  require is_shore(columns, side)
+  require trail.is_empty() or (side == next(columns, trail[trail.size - 1]) and side != trail[0])
+  claim (trail + [side]).all_distinct(one => number_of(one))
+  claim trail.size < 4 * grid.cell_count
+
+  prove every k in 1..trail.size { trail[k] != side } by {
+    shore_goes_on(columns, trail[k - 1])
+    shore_goes_on(columns, trail[trail.size - 1])
+  }
+
+  distinct_push(trail, side, one => number_of(one))
+  pigeonhole_in_range(trail + [side], one => number_of(one), 0, 4 * grid.cell_count)
+}

@@ -11,11 +11,20 @@ pub const setting_heat = 20
 // Losing this much heat chills one unit of lava into its roof, however hot the rest is.
 const heat_per_crust = 1000
 
+// The rules' sums and products are proved to fit in an Int while no more than this has erupted. A
+// vent would have to be fed without a break for over a year of real time to get there.
+pub const most_material = 2_500_000_000_000_000
+
+// No seabed is further than this from sea level.
+pub const deepest_sea = 11_000 * meter
+
 pub type Amount = Int where it >= 0
+pub type Warmth = Int where 0 <= it <= 1000
+pub type Seabed = Int where -deepest_sea <= it <= deepest_sea
 
 // The layers are listed from the bottom up. `rock` and `roof` are both hardened lava.
 pub type Column {
-  pub readonly seabed: Int,
+  pub readonly seabed: Seabed,
   pub readonly buried_ash: Amount = 0,
   pub readonly rock: Amount = 0,
   pub readonly lava: Amount = 0,
@@ -26,6 +35,7 @@ pub type Column {
   // Lava is never hotter than it erupted, and never stays molten without the heat to do so.
   claim @lava * setting_heat <= @heat <= @lava * fresh_heat
   claim if @lava == 0 { @roof == 0 }
+  claim @buried_ash + @rock + @lava + @roof + @loose_ash <= most_material
 
 // Lava on its way from one place to another.
 pub type Melt { pub readonly lava: Amount, pub readonly heat: Amount }
@@ -33,7 +43,7 @@ pub type Melt { pub readonly lava: Amount, pub readonly heat: Amount }
 
 pub fn Melt.fresh(lava: Amount) -> Melt { Melt { lava, heat: lava * fresh_heat } }
 
-pub fn Column.new(seabed: Int) -> Column { Column { seabed } }
+pub fn Column.new(seabed: Seabed) -> Column { Column { seabed } }
 
 // ## Measuring
 
@@ -60,18 +70,28 @@ pub fn Column.head(self) -> Int { @top() - @roof }
 // Whether lava here would lie below sea level, where water gets at it.
 pub fn Column.is_wet(self) -> Bool { @head() - @lava < 0 }
 
+// Warmth's fraction is kept in its lowest terms, so that the deepest lava can't overflow it.
+const heat_to_spare = fresh_heat - setting_heat
+const common_factor = heat_to_spare.gcd(1000)
+
 // This runs from 0, for no lava or lava that's about to set, to 1000 for fresh lava.
-pub fn Column.warmth(self) -> Int {
-  claim 0 <= result <= 1000
+pub fn Column.warmth(self) -> Warmth {
+  claim if @lava == 0 { result == 0 }
+  claim if @lava > 0 {
+    result == (@heat - @lava * setting_heat) * 1000 / (@lava * heat_to_spare)
+  }
 
   if @lava == 0 { return 0 }
-  (@heat - @lava * setting_heat) * 1000 / (@lava * (fresh_heat - setting_heat))
+  (@heat - @lava * setting_heat) * (1000 / common_factor)
+    / (@lava * (heat_to_spare / common_factor))
 }
 
 // ## Lava
 
 // Lava buries any loose ash that it runs over.
 pub fn Column.add_lava(edit self, melt: Melt) {
+  proved require material_in(self) + melt.lava <= most_material
+
   @lava += melt.lava
   @heat += melt.heat
   @buried_ash += replace(edit @loose_ash, 0)
@@ -84,11 +104,20 @@ pub fn Column.take_lava(edit self, most: Amount) -> Melt {
   claim @all_rock() == old @all_rock() and @all_ash() == old @all_ash() and @seabed == old @seabed
 
   lava = min(most, @lava)
-  heat = if lava == 0 { 0 } else { @heat * lava / @lava }
+  heat = if lava == 0 { 0 } else { @heat_in(lava) }
   @lava -= lava
   @heat -= heat
   if @lava == 0 { @rock += replace(edit @roof, 0) }
   Melt { lava, heat }
+}
+
+fn Column.heat_in(self, lava: Amount) -> Amount {
+  proved require 0 < lava <= @lava
+  claim result == @heat * lava / @lava
+
+  // The plain product is quicker, but it would overflow in lava that was kilometers deep.
+  if @lava <= 1000 * meter { return @heat * lava / @lava }
+  @heat.mul_div(lava, @lava, :floor) else never
 }
 
 // The column lost up to `most` of its heat, and just as much lava hardened as that calls for.
@@ -146,7 +175,11 @@ pub fn Column.break_roof(edit self) { @rock += replace(edit @roof, 0) }
 
 // ## Ash
 
-pub fn Column.add_ash(edit self, ash: Amount) { @loose_ash += ash }
+pub fn Column.add_ash(edit self, ash: Amount) {
+  proved require material_in(self) + ash <= most_material
+
+  @loose_ash += ash
+}
 
 // Takes up to `most` of the loose ash.
 pub fn Column.take_ash(edit self, most: Amount) -> Amount {

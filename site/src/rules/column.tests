@@ -28,6 +28,13 @@ test "lava that flows away is as warm as what stays" {
   expect (melt.lava, melt.heat, column.lava, column.heat) == (250, 16_000, 750, 48_000)
 }
 
+test "lava of any depth can be measured and moved" {
+  depth = each(1000 * meter, 5000 * meter, most_material)
+  var column = flooded(0, depth)
+  expect column.warmth() == 1000
+  expect column.take_lava(depth / 2) == Melt.fresh(depth / 2)
+}
+
 test "lava shatters below sea level, and not on land" {
   var wet = flooded(-1, 500), dry = flooded(0, 500)
   wet.quench()

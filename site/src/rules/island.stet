@@ -1,7 +1,7 @@
 // The island through time: its vent, its calendar, and the order in which the rules take turns.
 import ./ash
 import ./coast { Coast }
-import ./column { Column, centimeter, top_of }
+import ./column { Column, centimeter, most_material, top_of }
 import ./grid { Cell, width }
 import ./lava { Flows, Splash }
 import ./seabed
@@ -21,6 +21,9 @@ const erupting_pace = 6
 const quiet_pace = 45
 const hurried_pace = 180
 
+// The calendar has to end somewhere. Even hurried years would take a million real ones to get here.
+const last_year = 1_000_000_000_000_000
+
 // `splashes` are those of the last tick, and `ages` has how many years each cell has been dry land
 // with no lava on it.
 pub type Island {
@@ -32,10 +35,11 @@ pub type Island {
   pub readonly coasts: List<Coast> = [],
   flows: Flows = Flows(),
   days: Size = 0,
-  ticks: Size = 0,
+  ticks: u32 = 0,
   quiet_ticks: Size = 0,
-  blasts: Size = 0,
+  blasts: u32 = 0,
 }
+  claim @days < days_per_year
   // The chart has one coast for each century that has passed, in order.
   claim @coasts.size == @year / 100
   claim every k in 0..@coasts.size { @coasts[k].year == (k + 1) * 100 }
@@ -47,7 +51,7 @@ pub type Island {
   }
   claim lava.lists_the_lava(@flows.molten, @terrain.columns)
   // Nothing grows on lava.
-  claim @ages.size == grid.cell_count
+  claim @ages.size == grid.cell_count and every age in @ages { age <= @year }
   claim every cell: Cell { @terrain.columns[cell].lava == 0 or @ages[cell] == 0 }
   // Whatever happens, the heart of an island isn't worn away.
   claim every pub method {
@@ -72,6 +76,9 @@ spec fn stands_firm(columns: [Column], cell: Int) -> Bool {
 }
 
 pub fn Island.new() -> Island {
+  claim result.terrain.erupted == 0 and result.year == 0
+  claim never panics
+
   terrain = Terrain(seabed.height_at)
   Island { swell: swell.over(terrain), terrain, ages: List.filled(grid.cell_count, 0) }
 }
@@ -82,13 +89,17 @@ spec fn fed_by(vent: Cell?) -> Int {
 
 // `vent` is where lava is being fed, if it is.
 pub fn Island.tick(edit self, vent: Cell?, is_hurried: Bool = false) {
+  require @year < last_year
+  require vent is none or @terrain.erupted <= most_material - lava_steps_per_tick * 9 * vent_flow
+  claim never panics
+  claim terminates
+
   // Material arrives only while the vent is fed.
   claim @terrain.erupted == old @terrain.erupted + lava_steps_per_tick * fed_by(vent)
 
-  // Lava and gravity wear nothing away. Nothing else changes the terrain but the waves, which come
-  // once a year and take only what's exposed to them.
+  // Lava and gravity wear nothing away, as `settle` claims. Nothing else changes the terrain but
+  // the waves, which come once a year and take only what's exposed to them.
   spec settled = as_settled(old self, vent).terrain
-  claim wore_nothing(old @terrain.columns, settled.columns)
   claim if @year == old @year {
     identical(@terrain, settled)
   } else {
@@ -112,11 +123,9 @@ pub fn Island.tick(edit self, vent: Cell?, is_hurried: Bool = false) {
   claim never uses Terrain.move_ash except [waves.erode, ash.slump, ash.throw]
 
   @settle(vent)
-  @days += @days_per_tick(is_hurried)
-  if @days >= days_per_year {
-    @days -= days_per_year
-    @pass_year()
-  }
+  days = @days + @days_per_tick(is_hurried)
+  @days = days % days_per_year
+  if days >= days_per_year { @pass_year() }
 }
 
 spec fn has_new_rock(before: Column, after: Column) -> Bool {
@@ -134,18 +143,21 @@ spec fn cleared_new_rock(before: Island, after: Island) -> Bool {
 
 // For claims: the island as the waves find it, partway through a tick.
 fn as_settled(take island: Island, vent: Cell?) -> Island {
+  proved require island.terrain.erupted + lava_steps_per_tick * fed_by(vent) <= most_material
+
   island.settle(vent)
   island
 }
 
 // Lava and gravity take their turns.
 fn Island.settle(edit self, vent: Cell?) {
+  proved require @terrain.erupted + lava_steps_per_tick * fed_by(vent) <= most_material
   claim @terrain.erupted == old @terrain.erupted + lava_steps_per_tick * fed_by(vent)
   claim wore_nothing(old @terrain.columns, @terrain.columns)
   claim cleared_new_rock(old self, self)
 
-  @ticks += 1
-  @quiet_ticks = if vent is none { @quiet_ticks + 1 } else { 0 }
+  @ticks +%= 1
+  @quiet_ticks = if vent is none { min(@quiet_ticks + 1, 8 * quiet_pace) } else { 0 }
   @splashes.clear()
   for step in 0..lava_steps_per_tick {
     invariant @terrain.erupted == old @terrain.erupted + step * fed_by(vent)
@@ -162,6 +174,7 @@ fn Island.days_per_tick(self, is_hurried: Bool) -> Size {
 }
 
 fn Island.step_lava(edit self, vent: Cell?) {
+  proved require @terrain.erupted + fed_by(vent) <= most_material
   claim @terrain.erupted == old @terrain.erupted + fed_by(vent)
   claim wore_nothing(old @terrain.columns, @terrain.columns)
   claim cleared_new_rock(old self, self)
@@ -174,6 +187,7 @@ fn Island.step_lava(edit self, vent: Cell?) {
 }
 
 fn feed_vent(edit flows: Flows, edit terrain: Terrain, vent: Cell) {
+  proved require terrain.erupted + 9 * vent_flow <= most_material
   proved require lava.lists_the_lava(flows.molten, terrain.columns)
   claim lava.lists_the_lava(flows.molten, terrain.columns)
   claim terrain.erupted == old terrain.erupted + 9 * vent_flow
@@ -208,7 +222,7 @@ fn Island.blast(edit self, splashes: [Splash], vent: Cell?) {
   for splash in splashes {
     is_at_vent = vent is some(cell) and are_close(cell, splash.cell)
     ash.throw(edit @terrain, splash, if is_at_vent { :at_vent } else { :at_shore }, @blasts)
-    @blasts += 1
+    @blasts +%= 1
     @splashes.push(splash)
   }
 }
@@ -218,6 +232,7 @@ fn are_close(a: Cell, b: Cell) -> Bool {
 }
 
 fn Island.pass_year(edit self) {
+  proved require @year < last_year
   claim @year == old @year + 1
   claim waves.took_only_what_was_exposed(old @terrain.columns, @terrain.columns)
   claim every cell: Cell {

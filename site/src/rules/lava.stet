@@ -1,6 +1,8 @@
 // How lava flows and cools. Nothing here lays out a bank, a tube or a lobe. Slow lava cools and
 // stiffens, which sends more through the fast lanes, and those stay hot under their roofs.
-import ./column { Amount, Column, centimeter, floor_of, has_cooled, has_shattered, meter }
+import ./column {
+  Amount, Column, centimeter, floor_of, has_cooled, has_shattered, meter, most_material,
+}
 import ./grid { Cell, Step, width }
 import ./terrain { Terrain, wore_nothing }
 
@@ -27,7 +29,7 @@ const edge_loss = 5000
 pub type Flows {
   pub readonly molten: List<Cell> = [],
   pub readonly covered: List<Cell> = [],
-  turn: Size = 0,
+  turn: u32 = 0,
 }
 
 pub fn Flows.new() -> Flows { Flows {} }
@@ -41,10 +43,11 @@ pub spec fn lists_the_lava(molten: [Cell], columns: [Column]) -> Bool {
 }
 
 // Lava that has just met the water, and the ash that it became.
-pub data Splash { cell: Cell, ash: Amount }
+pub data Splash { cell: Cell, ash: Amount } where ash <= most_material
 
 pub fn Flows.feed(edit self, edit terrain: Terrain, cell: Cell, lava: Amount) {
   require lava > 0 and not grid.is_on_rim(cell)
+  proved require terrain.erupted + lava <= most_material
   proved require lists_the_lava(@molten, terrain.columns)
   claim lists_the_lava(@molten, terrain.columns)
 
@@ -57,9 +60,8 @@ pub fn Flows.step(edit self, edit terrain: Terrain) -> List<Splash> {
   claim lists_the_lava(@molten, terrain.columns)
   claim wore_nothing(old terrain.columns, terrain.columns)
 
-  // The lava flows, and then each column of it loses its heat.
+  // The lava flows, as `flow_on` claims, and then each column of it loses its heat.
   spec flowed = as_flowed(old self, old terrain).columns
-  claim only_flowed(old terrain.columns, flowed)
   claim every cell: Cell { lost_its_heat(flowed, terrain.columns, cell) }
   claim lists_the_lava(@covered, flowed)
     and kept_clear_of(@covered, old terrain.columns, terrain.columns)
@@ -99,7 +101,7 @@ fn Flows.flow_on(edit self, edit terrain: Terrain) {
   claim only_flowed(old terrain.columns, terrain.columns)
   claim kept_clear_of(@molten, old terrain.columns, terrain.columns)
 
-  @turn += 1
+  @turn +%= 1
   count = @molten.size
   for k in 0..count {
     @spread(edit terrain, @molten[if @turn % 2 == 0 { k } else { count - 1 - k }])

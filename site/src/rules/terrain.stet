@@ -1,7 +1,7 @@
 // All the columns of the map. Other modules decide what should move, but they can only move it
 // through these methods, so none of them can create or lose material.
 import shading { noise, random, vec2 }
-import ./column { Amount, Column, Melt, material_in, top_of }
+import ./column { Amount, Column, Melt, Seabed, material_in, most_material, top_of }
 import ./grid { Cell }
 
 pub type Toughness = Int where 40 <= it <= 160
@@ -12,9 +12,10 @@ pub type Terrain {
   pub readonly toughness: List<Toughness>,
   pub readonly erupted: Amount = 0,
 }
-  claim @columns.size == grid.cell_count
+  claim @columns.size == grid.cell_count and @toughness.size == grid.cell_count
   // Everything that has erupted is still here.
   claim @columns.sum(material_in) == @erupted
+  claim @erupted <= most_material
   claim every method except [grind] { wore_nothing(old @columns, @columns) }
   claim every method except [erupt, move_lava, cool, quench] {
     has_same_lava(old @columns, @columns)
@@ -39,7 +40,7 @@ pub spec fn wore_nothing(before: [Column], after: [Column]) -> Bool {
   }
 }
 
-pub fn Terrain.new(seabed_at: fn(Cell) -> Int) -> Terrain {
+pub fn Terrain.new(seabed_at: fn(Cell) -> Seabed) -> Terrain {
   claim result.erupted == 0 and every here in result.columns { here.lava == 0 }
 
   var columns = List<Column>()
@@ -54,6 +55,7 @@ fn toughness_at(cell: Cell) -> Toughness {
 
 // The jet keeps a roof from forming over the vent.
 pub fn Terrain.erupt(edit self, cell: Cell, lava: Amount) {
+  proved require @erupted + lava <= most_material
   claim @erupted == old @erupted + lava
 
   @columns[cell].add_lava(Melt.fresh(lava))
