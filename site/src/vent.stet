@@ -13,6 +13,9 @@ const creep_per_tick: F32 = 4.0 / ticks_per_second
 // Even a tap gives a burst that can be seen.
 const shortest_burst = 15
 
+// No phase is timed for longer than this.
+const longest_phase = 3600 * ticks_per_second
+
 // `pointer` is a place on the map. With no pointer, a press feeds the vent where it is.
 pub data Input {
   pointer: Vec2? = none,
@@ -28,18 +31,29 @@ pub type Vent {
   pub readonly at: Vec2 = map_size / 2,
   phase: Phase = :resting,
   ticks: Size = 0,
-  eruptions: Size = 0,
+  eruptions: u32 = 0,
   was_restless: Bool = false,
 }
 
 pub fn Vent.new() -> Vent { Vent {} }
 
+pub spec fn Vent.is_erupting(self) -> Bool { @phase != :resting }
+
 pub fn Vent.erupting_cell(self) -> Cell? {
+  claim (result is not none) == @is_erupting()
+
   if @phase == :resting { none } else { cell_at(@at) }
 }
 
 pub fn Vent.tick(edit self, input: Input) {
-  @ticks += 1
+  claim if input.is_pressed { @is_erupting() }
+
+  // Left alone, a vent does no more than finish a tap's burst.
+  claim if not input.is_pressed and not input.is_restless and @is_erupting() {
+    old @phase == :fed and @phase == :fed and old @ticks < @ticks < shortest_burst
+  }
+
+  @ticks = min(@ticks + 1, longest_phase)
   if input.is_pressed {
     @feed(input.pointer else @at)
   } else if @has_run_out(input.is_restless) {
@@ -75,14 +89,17 @@ fn Vent.is_due(self) -> Bool {
 
 // Whether this phase has lasted its own number of seconds, which is somewhere between these two.
 fn Vent.has_lasted(self, shortest: F32, longest: F32) -> Bool {
-  F32(@ticks) / ticks_per_second >= shortest + (longest - shortest) * random(@eruptions * 3)
+  F32(@ticks) / ticks_per_second >= shortest + (longest - shortest) * @roll(0)
 }
 
 fn Vent.wake(edit self) {
-  offset = vec2(random(@eruptions * 3 + 1), random(@eruptions * 3 + 2)) - 0.5
+  offset = vec2(@roll(1), @roll(2)) - 0.5
   if @eruptions > 0 { @at = map_size * (offset * 0.28 + 0.5) }
-  @eruptions += 1
+  @eruptions +%= 1
   @begin(:erupting_alone)
 }
+
+// Each eruption has three dice.
+fn Vent.roll(self, die: u8) -> F32 { random(Int(@eruptions) * 3 + die) }
 
 fn Vent.begin(edit self, phase: Phase) { (@phase, @ticks) = (phase, 0) }

@@ -40,6 +40,17 @@ pub type World {
 pub fn World.new() -> World { World {} }
 
 pub fn World.tick(edit self, input: Input) {
+  require @island.is_within_limits()
+  claim never panics
+  claim terminates
+
+  // The island takes one tick, and is fed on it just when the vent erupts.
+  claim Island.tick.calls.size == 1
+  claim @island.terrain.erupted
+    == old @island.terrain.erupted + (if @vent.is_erupting() { island.lava_per_tick } else { 0 })
+  claim if input.is_pressed { @vent.is_erupting() }
+  claim @island.coasts.starts_with(old @island.coasts)
+
   @time += tick_seconds
   @vent.tick(input)
   erupting = @vent.erupting_cell()

@@ -17,7 +17,8 @@ const half_span: F32 = 1.15
 data Gull { at: Vec2, heading: F32, seed: F32 }
 
 // Each gull has its own entry in `nests`.
-pub type Flock { gulls: List<Gull>, nests: List<Cell?>, searches: Int = 0 }
+pub type Flock { gulls: List<Gull>, nests: List<Cell?>, searches: u32 = 0 }
+  claim @gulls.size == flock_size and @nests.size == flock_size
 
 pub fn Flock.new() -> Flock {
   gulls =
@@ -30,7 +31,7 @@ fn out_to_sea(seed: F32) -> Vec2 { map_size / 2 + direction(seed * tau) * 125 }
 pub fn Flock.tick(edit self, island: Island, is_erupting: Bool, seconds: F32) {
   for k in 0..flock_size {
     // A gull with no nest tries one cell on each tick, so a large island is found sooner.
-    @searches += 1
+    @searches +%= 1
     site: Cell =
       @nests[k] else (random(@searches) * grid.cell_count).to_int_clamped(0, grid.cell_count - 1)
     @nests[k] = if island.ages[site] >= years_before_nesting and not is_erupting {

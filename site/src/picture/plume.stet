@@ -26,7 +26,7 @@ data Puff {
 
 data Spark { origin: Vec2, throw: Vec2, progress: F32 = 0 }
 
-pub type Plume { puffs: List<Puff> = [], sparks: List<Spark> = [], rolls: Int = 0 }
+pub type Plume { puffs: List<Puff> = [], sparks: List<Spark> = [], rolls: u32 = 0 }
 
 pub fn Plume.new() -> Plume { Plume {} }
 
@@ -68,7 +68,7 @@ fn Plume.add_eruption(edit self, origin: Vec2, is_drowned: Bool) {
 }
 
 fn Plume.roll(edit self) -> F32 {
-  @rolls += 1
+  @rolls +%= 1
   random(@rolls)
 }
 

@@ -14,6 +14,7 @@ const lava_steps_per_tick = 4
 
 // What each of the vent's nine cells erupts in a step.
 const vent_flow = 33 * centimeter
+pub const lava_per_tick = lava_steps_per_tick * 9 * vent_flow
 
 // Time slows to about a year a second for an eruption, and gathers pace again afterward.
 const days_per_year = 365
@@ -23,6 +24,7 @@ const hurried_pace = 180
 
 // The calendar has to end somewhere. Even hurried years would take a million real ones to get here.
 const last_year = 1_000_000_000_000_000
+const ticks_in_a_real_year = 366 * 24 * 3600 * ticks_per_second
 
 // `splashes` are those of the last tick, and `ages` has how many years each cell has been dry land
 // with no lava on it.
@@ -87,15 +89,25 @@ spec fn fed_by(vent: Cell?) -> Int {
   if vent is none { 0 } else { 9 * vent_flow }
 }
 
+// Whether there's room for another tick. There is for at least a year of real time.
+pub fn Island.is_within_limits(self) -> Bool {
+  claim if @year <= ticks_in_a_real_year
+      and @terrain.erupted <= ticks_in_a_real_year * lava_per_tick {
+    result
+  }
+
+  @year < last_year and @terrain.erupted <= most_material - lava_per_tick
+}
+
 // `vent` is where lava is being fed, if it is.
 pub fn Island.tick(edit self, vent: Cell?, is_hurried: Bool = false) {
-  require @year < last_year
-  require vent is none or @terrain.erupted <= most_material - lava_steps_per_tick * 9 * vent_flow
+  require @is_within_limits()
   claim never panics
   claim terminates
 
-  // Material arrives only while the vent is fed.
+  // Material arrives only at the vent, while it's fed.
   claim @terrain.erupted == old @terrain.erupted + lava_steps_per_tick * fed_by(vent)
+  claim before Terrain.erupt(_, cell, _) { vent is some(mouth) and are_neighbors(mouth, cell) }
 
   // Lava and gravity wear nothing away, as `settle` claims. Nothing else changes the terrain but
   // the waves, which come once a year and take only what's exposed to them.
@@ -126,6 +138,10 @@ pub fn Island.tick(edit self, vent: Cell?, is_hurried: Bool = false) {
   days = @days + @days_per_tick(is_hurried)
   @days = days % days_per_year
   if days >= days_per_year { @pass_year() }
+}
+
+spec fn are_neighbors(a: Cell, b: Cell) -> Bool {
+  -1 <= a % width - b % width <= 1 and -1 <= a / width - b / width <= 1
 }
 
 spec fn has_new_rock(before: Column, after: Column) -> Bool {
