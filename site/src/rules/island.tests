@@ -74,3 +74,149 @@ test "a vent can be fed in any corner of the map" {
   run(edit island, 2, none)
   expect island.terrain.tally().ash == island.terrain.erupted > 0
 }
+
+// ## Whole histories, checked after each tick by plain code that shares none of the rules' helpers
+
+fn height(here: Column) -> Int {
+  here.seabed + here.buried_ash + here.rock + here.lava + here.roof + here.loose_ash
+}
+
+fn beside(cell: Int) -> List<Int> {
+  (x, y) = (cell % width, cell / width)
+  [(x - 1, y), (x + 1, y), (x, y - 1), (x, y + 1)]
+    .filter(((east, south)) => 0 <= east < width and 0 <= south < grid.height)
+    .map(((east, south)) => south * width + east)
+}
+
+// Floods the map from its corner, and marks each cell that the water fills or touches.
+fn reached_by_the_sea(columns: [Column]) -> List<Bool> {
+  var reached = List.filled(columns.size, false), flooding: List<Int> = [0]
+  while flooding.pop() is some(cell) {
+    if reached[cell] { continue }
+    reached[cell] = true
+    if height(columns[cell]) < 0 { flooding += beside(cell) }
+  }
+
+  reached
+}
+
+fn expect_fair_waves(before: [Column], after: [Column]) {
+  reached = reached_by_the_sea(before)
+  for cell, was in before {
+    now = after[cell]
+    if now.rock < was.rock or now.loose_ash < was.loose_ash or now.buried_ash < was.buried_ash {
+      expect reached[cell] and height(was) > -7 * column.meter
+    }
+  }
+}
+
+fn expect_true_coast(columns: [Column], charted: Coast) {
+  var land = 0, sides = 0
+  for cell, here in columns {
+    if height(here) < 0 { continue }
+    land += 1
+    sides += beside(cell).count(other => height(columns[other]) < 0)
+  }
+
+  expect charted.land == land and charted.shores.sum(shore => shore.size) == sides
+}
+
+fn checked_tick(edit island: Island, vent: Cell?, is_hurried: Bool = false) {
+  before = copy island
+  island.tick(vent, is_hurried: is_hurried)
+
+  years = island.year - before.year
+  var added = 0, heat_added = 0, molten = 0
+  for cell, now in island.terrain.columns {
+    was = before.terrain.columns[cell]
+    added += height(now) - height(was)
+    heat_added += now.heat - was.heat
+    if now.lava > 0 { molten += 1 }
+    if years == 0 { expect now.rock >= was.rock }
+    if now.lava > 0 { expect island.ages[cell] == 0 }
+    if now.rock + now.roof > was.rock + was.roof { expect island.ages[cell] <= years }
+  }
+
+  expect added == (if vent is none { 0 } else { 1_188_000 })
+  expect molten == island.flows.molten.size
+  if molten > 0 { expect heat_added < added * 100 }
+  if years > 0 {
+    expect_fair_waves(as_settled(before, vent).terrain.columns, island.terrain.columns)
+  }
+
+  if island.year / 100 > before.year / 100 {
+    expect_true_coast(island.terrain.columns, island.coasts[island.year / 100 - 1])
+  }
+}
+
+test "a worn island can be rebuilt by a vent that's dragged over its cliffs, and wears away again" {
+  set_time_limit(5m)
+  var island = green_island()
+  worn = island.terrain.tally()
+  for ticks in 0..8 * ticks_per_second {
+    checked_tick(edit island, grid.shifted(grid.middle, ticks / 15, 0))
+  }
+
+  rebuilt = island.terrain.tally()
+  expect rebuilt.land > worn.land and rebuilt.rock > worn.rock and rebuilt.ash > worn.ash
+
+  while island.year < 300 { checked_tick(edit island, none) }
+  expect island.terrain.tally().lava == 0 and island.coasts[2].land < island.coasts[1].land
+}
+
+// A low green ring around a lake, late in its first century. It's small enough that a few ticks'
+// lava meets the land, the lake and the sea.
+fn old_atoll() -> Island {
+  terrain = Terrain(cell => {
+    out = max((grid.x_of(cell) - width / 2).abs(), (grid.y_of(cell) - grid.height / 2).abs())
+    if 3 <= out <= 7 { 20 * centimeter } else { -(30 + out * 10) * centimeter }
+  })
+
+  ages = terrain.columns.map(here => if here.is_underwater() { Size(0) } else { 90 })
+  Island { swell: swell.over(terrain), terrain, ages, year: 97 }
+}
+
+type Offset = Int where -10 <= it <= 10
+type Heading = Int where -1 <= it <= 1
+type Ticks = Int where 1 <= it <= 30
+
+type Event =
+  | feed(east: Offset, south: Offset, ticks: Ticks)
+  | drag(east: Heading, south: Heading, ticks: Ticks)
+  | feed_far_off(cell: Cell, ticks: Ticks)
+  | rest(ticks: Ticks, is_hurried: Bool)
+
+type History = List<Event> where it.size <= 10
+
+test "the rules hold through any series of vents" (history: History) {
+  set_time_limit(5m)
+  var island = old_atoll(), vent: Cell = grid.middle
+  for event in history {
+    match event {
+      :feed(east, south, ticks) => {
+        vent = grid.shifted(grid.middle, east, south)
+        for _ in 0..ticks { checked_tick(edit island, vent) }
+      }
+      :drag(east, south, ticks) => for _ in 0..ticks {
+        vent = grid.shifted(vent, east, south)
+        checked_tick(edit island, vent)
+      }
+      :feed_far_off(cell, ticks) => {
+        vent = cell
+        for _ in 0..ticks { checked_tick(edit island, vent) }
+      }
+      :rest(ticks, is_hurried) => for _ in 0..ticks {
+        checked_tick(edit island, none, is_hurried: is_hurried)
+      }
+    }
+  }
+
+  // Whatever came before, the century is charted, and the lava all hardens within 20 seconds.
+  while island.year < 100 { checked_tick(edit island, none, is_hurried: true) }
+  for _ in 0..20 * ticks_per_second {
+    if island.flows.molten.is_empty() { break }
+    island.tick(none)
+  }
+
+  expect island.terrain.tally().lava == 0
+}
