@@ -251,6 +251,7 @@ fn Island.pass_year(edit self) {
   proved require @year < last_year
   claim @year == old @year + 1
   claim waves.took_only_what_was_exposed(old @terrain.columns, @terrain.columns)
+  claim identical(@swell, swell.over(old @terrain))
   claim every cell: Cell {
     here = @terrain.columns[cell]
     @ages[cell] == (if top_of(here) >= 0 and here.lava == 0 { old @ages[cell] + 1 } else { 0 })

@@ -68,6 +68,46 @@ test "new lava clears the plants that it reaches, however thin it is, and spares
   expect years == 3 and cleared > 50 and spared > 50
 }
 
+test "a year takes about a second in an eruption, hurried or not, and a quiet century about 14" {
+  var island = Island()
+  is_hurried = each(false, true)
+  for _ in 0..5 * ticks_per_second { island.tick(grid.middle, is_hurried: is_hurried) }
+  expect island.year == 4
+
+  // It gathers pace over five seconds, and then a second is 7.4 years.
+  run(edit island, 2, none)
+  expect island.year == 9
+  run(edit island, 4, none)
+  start = island.year
+  run(edit island, 14, none)
+  expect 103 <= island.year - start <= 104
+}
+
+test "a drowned vent throws ash to every side, and steams only while it's fed" {
+  var island = Island()
+  run(edit island, 1, grid.middle)
+  for (east, south) in [(8, 0), (-8, 0), (0, 8), (0, -8)] {
+    expect island.terrain.columns[grid.shifted(grid.middle, east, south)].loose_ash > 0
+  }
+
+  expect island.splashes.sum(splash => splash.ash) == lava_per_tick
+  island.tick(none)
+  expect island.splashes.is_empty()
+}
+
+test "every heap of ash slumps as time passes" {
+  var terrain = Terrain(_ => -100 * column.meter)
+  heaps = List.filled_by(ash.slump_turns, k => grid.shifted(grid.middle, k * 10, 0))
+  for cell in heaps {
+    terrain.erupt(cell, 10 * column.meter)
+    terrain.quench(cell)
+  }
+
+  var island = Island { ..Island(), terrain }
+  run(edit island, 1, none)
+  expect heaps.all(cell => island.terrain.columns[cell].loose_ash < 2 * column.meter)
+}
+
 test "a vent can be fed in any corner of the map" {
   var island = Island()
   run(edit island, 1, each(0, grid.width - 1, grid.cell_count - grid.width, grid.cell_count - 1))

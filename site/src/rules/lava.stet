@@ -63,6 +63,7 @@ pub fn Flows.step(edit self, edit terrain: Terrain) -> List<Splash> {
   // The lava flows, as `flow_on` claims, and then each column of it loses its heat.
   spec flowed = as_flowed(old self, old terrain).columns
   claim every cell: Cell { lost_its_heat(flowed, terrain.columns, cell) }
+  claim every splash in result { met_the_water(flowed[splash.cell], splash) }
   claim lists_the_lava(@covered, flowed)
     and kept_clear_of(@covered, old terrain.columns, terrain.columns)
 
@@ -167,6 +168,10 @@ spec fn lost_its_heat(before: [Column], after: [Column], cell: Cell) -> Bool {
   }
 }
 
+spec fn met_the_water(here: Column, splash: Splash) -> Bool {
+  floor_of(here) < 0 and splash.ash == here.lava
+}
+
 // How many of a cell's eight neighbors have no lava.
 spec fn edges(columns: [Column], cell: Cell) -> Int {
   opaque
@@ -206,6 +211,7 @@ fn Flows.chill(edit self, edit terrain: Terrain) -> List<Splash> {
   claim lists_the_lava(@molten, terrain.columns)
   claim wore_nothing(old terrain.columns, terrain.columns)
   claim every cell: Cell { lost_its_heat(old terrain.columns, terrain.columns, cell) }
+  claim every splash in result { met_the_water(old terrain.columns[splash.cell], splash) }
 
   var splashes = List<Splash>()
   for done, cell in @molten {
@@ -254,6 +260,10 @@ fn heat_loss(here: Column, open_sides: Amount) -> Amount {
 pub proof fn roofs_insulate_and_edges_chill(bare: Column, roofed: Column, sides: u8) {
   require bare.lava == roofed.lava and bare.roof <= roofed.roof
   claim heat_loss(roofed, sides) <= heat_loss(bare, sides)
+  claim if bare.roof == 0 and roofed.roof >= centimeter {
+    heat_loss(roofed, sides) < heat_loss(bare, sides)
+  }
+
   claim if roofed.roof <= 1000 * meter { heat_loss(roofed, sides) > 0 }
   claim heat_loss(bare, sides) < heat_loss(bare, sides + 1)
   claim if sides > 0 { heat_loss(bare, 0) < heat_loss(bare, sides) }

@@ -77,6 +77,14 @@ test "a crusted edge holds lava back until it swells enough to break out" {
   expect outflow(pool(2 * meter, 30 * meter)) > 0
 }
 
+test "lava runs faster under a roof than the same lava does in the open" {
+  (tube, downstream) = (pool(10 * meter, 200 * meter), pool(meter, 0))
+  var bare = copy tube
+  bare.break_roof()
+  east = grid.steps[0]
+  expect flow(tube, downstream, east, 100, false) > 3 * flow(bare, downstream, east, 100, false) > 0
+}
+
 test "lava at the corner of the map stays off the rim" {
   var terrain = Terrain(_ => 0), flows = Flows()
   for _ in 0..100 {

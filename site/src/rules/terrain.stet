@@ -57,6 +57,7 @@ fn toughness_at(cell: Cell) -> Toughness {
 pub fn Terrain.erupt(edit self, cell: Cell, lava: Amount) {
   proved require @erupted + lava <= most_material
   claim @erupted == old @erupted + lava
+  claim @columns[cell].lava == old @columns[cell].lava + lava and @columns[cell].roof == 0
 
   @columns[cell].add_lava(Melt.fresh(lava))
   @columns[cell].break_roof()
@@ -90,6 +91,8 @@ pub data Tally { lava: Int = 0, rock: Int = 0, ash: Int = 0, land: Int = 0 }
 
 pub fn Terrain.tally(self) -> Tally {
   claim result.lava + result.rock + result.ash == @erupted
+  claim result.lava == @columns.sum(here => here.lava)
+  claim result.rock == @columns.sum(here => here.rock + here.roof)
   claim result.land == @columns.count(here => top_of(here) >= 0)
 
   var tally = Tally {}

@@ -46,6 +46,14 @@ spec fn kept_what_is_covered(before: Column, after: Column) -> Bool {
     and (if after.lava > 0 or after.rock > 0 { after.buried_ash == before.buried_ash })
 }
 
+// Waves drop ash only in the open sea, and build nothing higher than a beach.
+spec fn built_only_beaches(before: [Column], after: [Column]) -> Bool {
+  before.size == grid.cell_count and after.size == grid.cell_count and every cell: Cell {
+    top_of(after[cell]) <= top_of(before[cell])
+      or (is_open_sea(before, cell) and top_of(after[cell]) <= beach_height)
+  }
+}
+
 // All that a year of waves may do.
 pub spec fn took_only_what_was_exposed(before: [Column], after: [Column]) -> Bool {
   before.size == grid.cell_count and after.size == grid.cell_count and every cell: Cell {
@@ -57,10 +65,13 @@ pub spec fn took_only_what_was_exposed(before: [Column], after: [Column]) -> Boo
 // Returns the swell that did the work.
 pub fn erode(edit terrain: Terrain, year: Size) -> List<Strength> {
   claim took_only_what_was_exposed(old terrain.columns, terrain.columns)
+  claim built_only_beaches(old terrain.columns, terrain.columns)
+  claim identical(result, swell.over(old terrain))
 
   strengths = swell.over(terrain)
   for hit in find_hits(terrain, strengths) {
     invariant took_only_what_was_exposed(old terrain.columns, terrain.columns)
+    invariant built_only_beaches(old terrain.columns, terrain.columns)
 
     to = drift(hit.cell, year)
     strike(edit terrain, hit, to, strengths[to])
@@ -112,6 +123,11 @@ fn strike(edit terrain: Terrain, hit: Hit, to: Cell, strength_there: Strength) {
   }
 
   claim every cell: Cell { kept_what_is_covered(before[cell], terrain.columns[cell]) }
+
+  claim every cell: Cell {
+    top_of(terrain.columns[cell]) <= top_of(before[cell])
+      or (cell == to and strength_there > 0 and top_of(terrain.columns[cell]) <= beach_height)
+  }
 
   // A blanket of ash shields the rock below it.
   claim if before[hit.cell].loose_ash >= blanket {
