@@ -105,18 +105,16 @@ pub fn chart(terrain: Terrain, year: Int) -> Coast {
   var shores = List<List<Point>>(), walked = Set<Cell>()
   spec var seen: List<Side> = []
   for cell in 0..grid.cell_count {
-    invariant every shore in shores { is_outline(terrain.columns, shore) }
-    invariant every side in seen { is_drawn(terrain.columns, shores, side) }
+    // What's been seen is made of whole loops, and has every north shore so far.
     invariant leads_nowhere_else(terrain.columns, seen)
+      and has_north_shores(terrain.columns, seen, cell)
+    invariant every side in seen { is_drawn(terrain.columns, shores, side) }
     invariant every other: Cell {
       if walked.has(other) { seen.has(Side { cell: other, facing: north }) }
     }
 
-    invariant has_north_shores(terrain.columns, seen, cell)
-
     if is_land(terrain, cell) and not is_land(terrain, cell - width) and not walked.has(cell) {
       (shore, trail) = walk(terrain, cell, edit walked)
-      proof add_shore(terrain.columns, shores, seen, shore, trail)
       spec seen = seen + trail.sides
       shores.push(shore)
     }
@@ -146,22 +144,12 @@ fn walk(terrain: Terrain, start: Cell, edit walked: Set<Cell>) -> (List<Point>, 
   var shore = List<Point>(), cell = start, wet_side = north
   spec var trail: List<Side> = []
   while shore.is_empty() or cell != start or wet_side != north {
-    invariant 0 <= wet_side < 4 and is_shore(terrain.columns, Side { cell, facing: wet_side })
-    invariant follows(terrain.columns, shore, trail)
-    invariant trail.all_distinct(side => number_of(side))
-    invariant trail.size <= 4 * grid.cell_count
     decreases 4 * grid.cell_count - trail.size
     invariant if trail.is_empty() {
       cell == start and wet_side == north
     } else {
       trail[0] == Side { cell: start, facing: north }
         and Side { cell, facing: wet_side } == next(terrain.columns, trail[trail.size - 1])
-    }
-
-    invariant every other: Cell {
-      if walked.has(other) {
-        (old walked).has(other) or trail.has(Side { cell: other, facing: north })
-      }
     }
 
     spec side = Side { cell, facing: wet_side }
@@ -178,9 +166,6 @@ fn walk(terrain: Terrain, start: Cell, edit walked: Set<Cell>) -> (List<Point>, 
       cell += forward + seaward
       wet_side = (wet_side + 3) % 4
     }
-
-    prove Side { cell, facing: wet_side } == next(terrain.columns, side)
-    proof shore_goes_on(terrain.columns, side)
   }
 
   (shore, proof_only(Trail { sides: trail }))

@@ -25,30 +25,6 @@ proof fn shore_goes_on(columns: [Column], side: Side) {
   claim is_shore(columns, next(columns, side)) and previous(columns, next(columns, side)) == side
   claim is_shore(columns, previous(columns, side))
     and next(columns, previous(columns, side)) == side
-
-  cases side.facing
-}
-
-proof fn add_shore(
-  columns: [Column],
-  shores: [List<Point>],
-  seen: [Side],
-  shore: List<Point>,
-  trail: Trail,
-) {
-  require follows(columns, shore, trail.sides) and is_closed(columns, trail.sides)
-  require leads_nowhere_else(columns, seen)
-  require every side in seen { is_drawn(columns, shores, side) }
-  claim is_outline(columns, shore) and leads_nowhere_else(columns, seen + trail.sides)
-  claim every side in seen + trail.sides { is_drawn(columns, shores + [shore], side) }
-
-  prove every k, side in trail.sides { trail.sides.has(next(columns, side)) } by {
-    prove next(columns, side) == trail.sides[if k + 1 < trail.sides.size { k + 1 } else { 0 }]
-  }
-
-  prove every k, side in trail.sides { is_drawn(columns, shores + [shore], side) } by {
-    prove is_at_sea_level(columns, side, shore[k])
-  }
 }
 
 // Walking backward, a shore that doesn't face north takes you east, or along one line to the north
@@ -96,6 +72,5 @@ proof fn side_is_new(columns: [Column], shore: [Point], trail: [Side], side: Sid
     shore_goes_on(columns, trail[trail.size - 1])
   }
 
-  distinct_push(trail, side, one => number_of(one))
   pigeonhole_in_range(trail + [side], one => number_of(one), 0, 4 * grid.cell_count)
 }

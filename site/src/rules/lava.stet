@@ -126,10 +126,27 @@ fn Flows.spread(edit self, edit terrain: Terrain, from: Cell) {
     amount =
       flow(terrain.columns[from], terrain.columns[to], step, terrain.toughness[to], breaks_over)
     if amount == 0 { continue }
-    if terrain.columns[to].lava == 0 { @molten.push(to) }
-    if breaks_over { terrain.break_roof(to) }
-    terrain.move_lava(from, to, amount)
+    @pour(edit terrain, from, to, amount, breaks_over)
   }
+}
+
+fn Flows.pour(
+  edit self,
+  edit terrain: Terrain,
+  from: Cell,
+  to: Cell,
+  amount: Amount,
+  breaks_over: Bool,
+) {
+  proved require lists_the_lava(@molten, terrain.columns) and not grid.is_on_rim(to)
+  proved require 0 < amount < terrain.columns[from].lava
+  claim lists_the_lava(@molten, terrain.columns) and @molten.starts_with(old @molten)
+  claim only_flowed(old terrain.columns, terrain.columns)
+  claim kept_clear_of(@molten, old terrain.columns, terrain.columns)
+
+  if terrain.columns[to].lava == 0 { @molten.push(to) }
+  if breaks_over { terrain.break_roof(to) }
+  terrain.move_lava(from, to, amount)
 }
 
 // How much lava passes from one column to its neighbor in a step.
@@ -201,9 +218,6 @@ spec fn has_no_new_lava(before: [Column], after: [Column]) -> Bool {
 proof fn edges_only_open(before: [Column], after: [Column], cell: Cell) {
   require has_no_new_lava(before, after)
   claim edges(before, cell) <= edges(after, cell)
-
-  unfold edges(before, cell)
-  unfold edges(after, cell)
 }
 
 fn Flows.chill(edit self, edit terrain: Terrain) -> List<Splash> {

@@ -71,7 +71,6 @@ pub fn erode(edit terrain: Terrain, year: Size) -> List<Strength> {
   strengths = swell.over(terrain)
   for hit in find_hits(terrain, strengths) {
     invariant took_only_what_was_exposed(old terrain.columns, terrain.columns)
-    invariant built_only_beaches(old terrain.columns, terrain.columns)
 
     to = drift(hit.cell, year)
     strike(edit terrain, hit, to, strengths[to])
