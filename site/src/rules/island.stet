@@ -131,8 +131,14 @@ pub fn Island.tick(edit self, vent: Cell?, is_hurried: Bool = false) {
   claim never uses Terrain.cool except [Flows.step]
   claim never uses Terrain.quench except [Flows.step]
   claim never uses Terrain.break_roof except [Flows.step]
+
+  // Only waves wear rock. Ash moves by waves, by gravity, or by steam where lava has just met
+  // water.
   claim never uses Terrain.grind except [waves.erode]
   claim never uses Terrain.move_ash except [waves.erode, ash.slump, ash.throw]
+  claim before ash.throw(_, splash, _, _) {
+    last Flows.step returned splashes and splashes.has(splash)
+  }
 
   @settle(vent)
   days = @days + @days_per_tick(is_hurried)
