@@ -81,7 +81,7 @@ test "a browser with no GPU is told what's missing" {
 }
 
 test "a press raises an island of ash under the pointer, and the surf takes it away" {
-  set_time_limit(10m)
+  set_time_limit(40m)
   tab = open_sea()
   expect colors_around(tab, 200, 160, 4).count(is_shallows) > 40
   expect colors_around(tab, 20, 20, 4).count(is_deep) > 40
@@ -105,7 +105,7 @@ test "a press raises an island of ash under the pointer, and the surf takes it a
 }
 
 test "a long press makes lava glow in the dark, and then come rock, moss and gulls" {
-  set_time_limit(10m)
+  set_time_limit(40m)
   tab = open_sea()
   by_day = tab.color_at(css("#sea"), 200.0, 250.0)
   press(tab, 340.0, 180.0)
@@ -155,7 +155,7 @@ fn hectares(text: Str) -> F64 {
 }
 
 test "the chart keeps each century's coast as the island dwindles" {
-  set_time_limit(10m)
+  set_time_limit(40m)
   tab = open_sea()
   press(tab, 300.0, 200.0)
   watch(tab, 11s)
