@@ -224,6 +224,20 @@ test "the island outlasts the loss of the GPU" {
   expect erupted(tab) == before and colors_around(tab, 300, 200, 9).count(is_ash) > 5
 }
 
+test "the island outlasts a GPU that's lost and found while the tab is hidden" {
+  set_time_limit(10m)
+  tab = open_page()
+  tab.click("Erupt by itself")
+  watch(tab, 300ms)
+  before = erupted(tab)
+  tab.hide()
+  tab.lose_gpu(missing_for: 1s)
+  wait(6s)
+  tab.show()
+  watch(tab, 500ms)
+  expect erupted(tab) == before and colors_around(tab, 300, 200, 9).count(is_ash) > 5
+}
+
 test "the heat view shows lava that has crusted over, and the cross-section follows the pointer" {
   set_time_limit(10m)
   tab = open_page()
