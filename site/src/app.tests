@@ -67,6 +67,10 @@ fn ledger(tab: BrowserTab) -> List<Int> {
 
 fn erupted(tab: BrowserTab) -> Int { ledger(tab)[3] }
 
+fn year(tab: BrowserTab) -> Int {
+  tab.texts(css(".date b"))[0].strip_prefix("Year ")?.to_int() else panic("that isn't a year")
+}
+
 fn is_water(color: TestColor) -> Bool { color.b > color.r + 15 }
 fn is_shallows(color: TestColor) -> Bool { is_water(color) and color.g > 110 }
 fn is_deep(color: TestColor) -> Bool { color.b > color.g + 15 and color.g < 90 }
@@ -202,8 +206,7 @@ test "the years can be hurried, and emptying a charted sea asks first" {
   tab = open_sea()
   tab.click("Hurry the years")
   watch(tab, 4s)
-  charted = tab.texts(css(".date b"))[0].strip_prefix("Year ")?.to_int()
-  expect charted is some(year) and 110 < year < 130
+  expect 110 < year(tab) < 130
 
   tab.click("Empty the sea")
   tab.click("Empty it")
@@ -236,6 +239,30 @@ test "the island outlasts a GPU that's lost and found while the tab is hidden" {
   tab.show()
   watch(tab, 500ms)
   expect erupted(tab) == before and colors_around(tab, 300, 200, 9).count(is_ash) > 5
+}
+
+test "the world carries on wherever in a GPU's absence the frames stop and start" {
+  set_time_limit(20m)
+  tab = open_page()
+  tab.click("Erupt by itself")
+  watch(tab, 300ms)
+  total = erupted(tab)
+
+  // The GPU is lost in the first second, is refused at the third, and is back at the fifth.
+  for hidden_from in [0, 2, 4] {
+    for shown_from in [2, 4, 6] {
+      if shown_from < hidden_from { continue }
+      before = year(tab)
+      for second in 0..=6 {
+        if second == hidden_from { tab.hide() }
+        if second == shown_from { tab.show() }
+        if second == 0 { tab.lose_gpu(missing_for: 3s) }
+        wait(1100ms)
+      }
+
+      expect year(tab) > before and erupted(tab) == total
+    }
+  }
 }
 
 test "the heat view shows lava that has crusted over, and the cross-section follows the pointer" {
