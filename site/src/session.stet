@@ -18,6 +18,7 @@ const seconds_between_reports = 0.25
 const head_start_ticks = 130
 
 pub var has_gpu: Bool? = none
+var gpus_lost = 0
 var sea_canvas: HTMLCanvasElement? = none
 var section_canvas: HTMLCanvasElement? = none
 pub var shows_heat = false
@@ -71,6 +72,7 @@ task find_gpu {
     if @has_gpu == true {
       await gpu.lost()
       @has_gpu = none
+      @gpus_lost += 1
     }
 
     await sleep(2s)
@@ -93,13 +95,16 @@ task play {
   }
 }
 
+// Returns once the survey's GPU has gone. A hidden tab has no frames, so by the next one there may
+// be another GPU in its place.
 fn animate(edit world: World, canvas: HTMLCanvasElement) {
+  lost_before = @gpus_lost
   var survey = Survey(world.island)
   var unspent = tick_seconds / 4.0, unreported = seconds_between_reports
   var last_frame = await Window.next_frame()
   loop {
     now = await Window.next_frame()
-    if @has_gpu != true { return }
+    if @gpus_lost != lost_before { return }
     seconds = (now - last_frame) / 1000.0
     last_frame = now
 
