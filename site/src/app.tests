@@ -154,6 +154,19 @@ test "a vent in deep water sends sparks up and steam downwind" {
   expect colors_around(tab, 12, 390, 3).count(is_deep) > 40
 }
 
+fn has_sparks(tab: BrowserTab, x: Int, y: Int) -> Bool {
+  colors_around(tab, x, y - 5, 3).any(is_glowing)
+}
+
+test "a finger's tap opens a vent where it landed, though it's gone by the next frame" {
+  set_time_limit(10m)
+  tab = open_sea()
+  tab.finger_down(css("#sea"), 200.0, 160.0)
+  tab.finger_up()
+  watch(tab, 200ms)
+  expect has_sparks(tab, 200, 160) and not has_sparks(tab, 300, 200)
+}
+
 fn hectares(text: Str) -> F64 {
   text.strip_suffix(" hectares")?.to_float() else panic("that isn't an area")
 }
