@@ -3,6 +3,7 @@ import browser
 import gpu
 import graphics
 import shading { Vec2, vec2 }
+import ./hand { Hand }
 import ./picture/survey { Survey, map_size }
 import ./rules/coast { Coast }
 import ./rules/island { Island }
@@ -24,10 +25,11 @@ var section_canvas: HTMLCanvasElement? = none
 pub var shows_heat = false
 
 // The volcano erupts by itself until the viewer takes over.
-pub var input = Input { is_restless: true }
+var is_restless = true
+var is_hurried = false
+var hand = Hand()
+pub live input = Input { ..@hand.input(), is_restless: @is_restless, is_hurried: @is_hurried }
 
-// A quick tap can begin and end between two ticks.
-var has_unseen_press = false
 var seas_emptied = 0
 
 // The world changes too often to be a var, so the panels read these copies of its figures.
@@ -39,20 +41,20 @@ pub var coasts: List<Coast> = []
 pub fn draw_sea_on(canvas: HTMLCanvasElement) { @sea_canvas = canvas }
 pub fn draw_section_on(canvas: HTMLCanvasElement) { @section_canvas = canvas }
 
-pub fn point(event: PointerEvent) { @input.pointer = place_of(event) }
-pub fn stop_pointing() { @input.pointer = none }
-pub fn release() { @input.is_pressed = false }
-pub fn toggle_restless() { @input.is_restless = not @input.is_restless }
+pub fn point(event: PointerEvent) { @hand.point(place_of(event)) }
+pub fn stop_pointing() { @hand.stop_pointing() }
+pub fn release() { @hand.release() }
+pub fn toggle_restless() { @is_restless = not @is_restless }
 pub fn toggle_heat() { @shows_heat = not @shows_heat }
-pub fn toggle_hurry() { @input.is_hurried = not @input.is_hurried }
+pub fn toggle_hurry() { @is_hurried = not @is_hurried }
 
 pub fn press() {
-  @input = Input { ..@input, is_pressed: true, is_restless: false }
-  @has_unseen_press = true
+  @hand.press()
+  @is_restless = false
 }
 
 pub fn empty_the_sea() {
-  @input = Input {}
+  (@hand, @is_restless, @is_hurried) = (Hand(), false, false)
   @seas_emptied += 1
 }
 
@@ -110,8 +112,8 @@ fn animate(edit world: World, canvas: HTMLCanvasElement) {
 
     unspent = min(unspent + seconds, most_ticks_per_frame * tick_seconds)
     while unspent >= tick_seconds {
-      world.tick(Input { ..@input, is_pressed: @input.is_pressed or @has_unseen_press })
-      @has_unseen_press = false
+      world.tick(@input)
+      @hand.mark_seen()
       unspent -= tick_seconds
     }
 
