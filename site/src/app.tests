@@ -167,6 +167,17 @@ test "a finger's tap opens a vent where it landed, though it's gone by the next 
   expect has_sparks(tab, 200, 160) and not has_sparks(tab, 300, 200)
 }
 
+test "a press just after a tap elsewhere opens a vent of its own" {
+  set_time_limit(10m)
+  tab = open_sea()
+  tab.finger_down(css("#sea"), 200.0, 160.0)
+  wait(100ms)
+  tab.finger_up()
+  tab.finger_down(css("#sea"), 400.0, 240.0)
+  watch(tab, 300ms)
+  expect has_sparks(tab, 400, 240)
+}
+
 fn hectares(text: Str) -> F64 {
   text.strip_suffix(" hectares")?.to_float() else panic("that isn't an area")
 }
