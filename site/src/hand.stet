@@ -16,7 +16,10 @@ pub type Hand { pointer: Vec2? = none, is_pressed: Bool = false, unseen: Press? 
 pub fn Hand.new() -> Hand { Hand {} }
 
 pub fn Hand.input(self) -> Input {
-  if @unseen is some(press) { return Input { pointer: press.at, is_pressed: true } }
+  if @unseen is some(press) {
+    return Input { pointer: press.at, is_pressed: true, is_new_press: true }
+  }
+
   Input { pointer: @pointer, is_pressed: @is_pressed }
 }
 
@@ -24,7 +27,7 @@ pub fn Hand.point(edit self, at: Vec2) { @pointer = at }
 pub fn Hand.stop_pointing(edit self) { @pointer = none }
 
 pub fn Hand.press(edit self) {
-  claim @unseen is not none and @input().is_pressed and identical(@input().pointer, old @pointer)
+  claim @input().is_pressed and @input().is_new_press and identical(@input().pointer, old @pointer)
 
   (@is_pressed, @unseen) = (true, Press { at: @pointer })
 }

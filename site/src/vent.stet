@@ -17,9 +17,11 @@ const shortest_burst = 15
 const longest_phase = 3600 * ticks_per_second
 
 // `pointer` is a place on the map. With no pointer, a press feeds the vent where it is.
+// `is_new_press` tells a press's first tick from the rest of it, which is a drag.
 pub data Input {
   pointer: Vec2? = none,
   is_pressed: Bool = false,
+  is_new_press: Bool = false,
   is_restless: Bool = false,
   is_hurried: Bool = false,
 }
@@ -55,7 +57,7 @@ pub fn Vent.tick(edit self, input: Input) {
 
   @ticks = min(@ticks + 1, longest_phase)
   if input.is_pressed {
-    @feed(input.pointer else @at)
+    @feed(input.pointer else @at, input.is_new_press)
   } else if @has_run_out(input.is_restless) {
     @begin(:resting)
   } else if input.is_restless and @is_due() {
@@ -65,13 +67,14 @@ pub fn Vent.tick(edit self, input: Input) {
   @was_restless = input.is_restless
 }
 
-fn Vent.feed(edit self, pointer: Vec2) {
+fn Vent.feed(edit self, pointer: Vec2, is_new_press: Bool) {
+  is_drag = @phase == :fed and not is_new_press
   away = pointer - @at
   if away.length() > mouth_radius {
-    @at = if @phase == :fed { @at + away.normalize_or_zero() * creep_per_tick } else { pointer }
+    @at = if is_drag { @at + away.normalize_or_zero() * creep_per_tick } else { pointer }
   }
 
-  if @phase != :fed { @begin(:fed) }
+  if not is_drag { @begin(:fed) }
 }
 
 fn Vent.has_run_out(self, is_restless: Bool) -> Bool {
