@@ -178,6 +178,34 @@ test "a press just after a tap elsewhere opens a vent of its own" {
   expect has_sparks(tab, 400, 240)
 }
 
+fn is_erupting(tab: BrowserTab) -> Bool {
+  wait(600ms)
+  before = erupted(tab)
+  wait(400ms)
+  erupted(tab) > before
+}
+
+test "a held vent isn't stopped by a second finger or by Space" {
+  set_time_limit(10m)
+  tab = open_sea()
+  tab.finger_down(css("#sea"), 200.0, 160.0)
+  tab.finger_down(css("#sea"), 400.0, 240.0, finger: 2)
+  tab.finger_up(finger: 2)
+  watch(tab, 200ms)
+  expect is_erupting(tab) and has_sparks(tab, 200, 160)
+  tab.finger_up()
+  expect not is_erupting(tab)
+
+  press(tab, 200.0, 160.0)
+  tab.press("space")
+  expect is_erupting(tab)
+  tab.key_down("space")
+  tab.pointer_up()
+  expect is_erupting(tab)
+  tab.key_up("space")
+  expect not is_erupting(tab)
+}
+
 fn hectares(text: Str) -> F64 {
   text.strip_suffix(" hectares")?.to_float() else panic("that isn't an area")
 }
