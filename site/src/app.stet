@@ -14,17 +14,17 @@ view Page() {
       aria-label="A shallow sea, seen from above. Hold the pointer or Space down to feed a vent."
       on.mount={session.draw_sea_on(element)}
       tabindex="0"
-      on.keydown.space={session.press()}
-      on.keyup={if event.key == " " { session.release() }}
-      on.blur={session.release()}
+      on.keydown.space={if not event.repeat { session.press(:keyboard) }}
+      on.keyup={if event.key == " " { session.release(:keyboard) }}
+      on.blur={session.release_all()}
       on.pointerdown={
         session.point(event)
-        if event.button == 0 { session.press() }
+        if event.button == 0 { session.press(:pointer(event.id)) }
       }
       on.pointermove={session.point(event)}
       on.pointerleave={session.stop_pointing()}
-      on.pointerup={session.release()}
-      on.pointercancel={session.release()}
+      on.pointerup={session.release(:pointer(event.id))}
+      on.pointercancel={session.release(:pointer(event.id))}
       on.contextmenu={if event.touch { event.prevent_default() }}
     ></canvas>
     if session.has_gpu == false {

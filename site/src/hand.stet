@@ -3,6 +3,9 @@
 import shading { Vec2 }
 import ./vent { Input }
 
+// A pointer is a mouse, a pen or one finger.
+pub type Holder = keyboard | pointer(id: Int)
+
 // With no place of its own, it's wherever the vent is.
 data Press { at: Vec2? }
 
@@ -23,14 +26,15 @@ pub fn Hand.input(self) -> Input {
   Input { pointer: @pointer, is_pressed: @is_pressed }
 }
 
-pub fn Hand.point(edit self, at: Vec2) { @pointer = at }
+pub fn Hand.point(edit self, _holder: Holder, at: Vec2) { @pointer = at }
 pub fn Hand.stop_pointing(edit self) { @pointer = none }
 
-pub fn Hand.press(edit self) {
+pub fn Hand.press(edit self, _holder: Holder) {
   claim @input().is_pressed and @input().is_new_press and identical(@input().pointer, old @pointer)
 
   (@is_pressed, @unseen) = (true, Press { at: @pointer })
 }
 
-pub fn Hand.release(edit self) { @is_pressed = false }
+pub fn Hand.release(edit self, _holder: Holder) { @is_pressed = false }
+pub fn Hand.release_all(edit self) { @is_pressed = false }
 pub fn Hand.mark_seen(edit self) { @unseen = none }

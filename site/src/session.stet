@@ -3,7 +3,7 @@ import browser
 import gpu
 import graphics
 import shading { Vec2, vec2 }
-import ./hand { Hand }
+import ./hand { Hand, Holder }
 import ./picture/survey { Survey, map_size }
 import ./rules/coast { Coast }
 import ./rules/island { Island }
@@ -41,15 +41,16 @@ pub var coasts: List<Coast> = []
 pub fn draw_sea_on(canvas: HTMLCanvasElement) { @sea_canvas = canvas }
 pub fn draw_section_on(canvas: HTMLCanvasElement) { @section_canvas = canvas }
 
-pub fn point(event: PointerEvent) { @hand.point(place_of(event)) }
+pub fn point(event: PointerEvent) { @hand.point(:pointer(event.id), place_of(event)) }
 pub fn stop_pointing() { @hand.stop_pointing() }
-pub fn release() { @hand.release() }
+pub fn release(holder: Holder) { @hand.release(holder) }
+pub fn release_all() { @hand.release_all() }
 pub fn toggle_restless() { @is_restless = not @is_restless }
 pub fn toggle_heat() { @shows_heat = not @shows_heat }
 pub fn toggle_hurry() { @is_hurried = not @is_hurried }
 
-pub fn press() {
-  @hand.press()
+pub fn press(holder: Holder) {
+  @hand.press(holder)
   @is_restless = false
 }
 
