@@ -6,35 +6,83 @@ import ./vent { Input }
 // A pointer is a mouse, a pen or one finger.
 pub type Holder = keyboard | pointer(id: Int)
 
-// With no place of its own, it's wherever the vent is.
-data Press { at: Vec2? }
+// With no place of its own, a press is wherever the vent is.
+data Press { holder: Holder, at: Vec2? }
 
-// `unseen` is a press that no tick has seen yet. A quick tap can begin and end between two.
-pub type Hand { pointer: Vec2? = none, is_pressed: Bool = false, unseen: Press? = none }
-  // Until a tick has seen a press, nothing that the pointer does can lose it or move it.
-  claim every method except [press, mark_seen] {
+// `held` is oldest first, and the oldest steers the vent. `unseen` is a press that no tick has seen
+// yet, since a quick tap can begin and end between two.
+pub type Hand { pointer: Vec2? = none, held: List<Press> = [], unseen: Press? = none }
+  // Until a tick has seen a press, nothing can lose it, and only another press can move it.
+  claim every method except [mark_seen] {
+    if old @unseen is not none { @unseen is not none }
+  }
+  claim every method except [press, release, mark_seen] {
     if old @unseen is not none { identical(@input(), (old self).input()) }
+  }
+  claim every method except [press, release, release_all] {
+    every holder: Holder { @is_held_by(holder) == (old self).is_held_by(holder) }
   }
 
 pub fn Hand.new() -> Hand { Hand {} }
 
-pub fn Hand.input(self) -> Input {
-  if @unseen is some(press) {
-    return Input { pointer: press.at, is_pressed: true, is_new_press: true }
-  }
-
-  Input { pointer: @pointer, is_pressed: @is_pressed }
+spec fn Hand.is_held_by(self, holder: Holder) -> Bool {
+  any press in @held { press.holder == holder }
 }
 
-pub fn Hand.point(edit self, _holder: Holder, at: Vec2) { @pointer = at }
+pub fn Hand.input(self) -> Input {
+  claim result.is_pressed == (@unseen is not none or any holder: Holder { @is_held_by(holder) })
+
+  press = @unseen else @held.first() else return Input { pointer: @pointer }
+  Input { pointer: press.at, is_pressed: true, is_new_press: @unseen is not none }
+}
+
+// Space goes along with whatever is pointing.
+pub fn Hand.point(edit self, holder: Holder, at: Vec2) {
+  @pointer = at
+  for edit press in @held {
+    if press.holder == holder or press.holder == :keyboard { press.at = at }
+  }
+}
+
 pub fn Hand.stop_pointing(edit self) { @pointer = none }
 
-pub fn Hand.press(edit self, _holder: Holder) {
-  claim @input().is_pressed and @input().is_new_press and identical(@input().pointer, old @pointer)
+pub fn Hand.press(edit self, holder: Holder) {
+  claim every other: Holder {
+    @is_held_by(other) == (other == holder or (old self).is_held_by(other))
+  }
 
-  (@is_pressed, @unseen) = (true, Press { at: @pointer })
+  claim if old @held.is_empty() {
+    @input().is_new_press and identical(@input().pointer, old @pointer)
+  }
+
+  // The browser may never have reported the end of its last press.
+  @release(holder)
+  press = Press { holder, at: @pointer }
+  if @held.is_empty() { @unseen = press }
+  @held.push(press)
 }
 
-pub fn Hand.release(edit self, _holder: Holder) { @is_pressed = false }
-pub fn Hand.release_all(edit self) { @is_pressed = false }
-pub fn Hand.mark_seen(edit self) { @unseen = none }
+// If this one was steering, the next takes over as if it had just been pressed.
+pub fn Hand.release(edit self, holder: Holder) {
+  claim every other: Holder {
+    @is_held_by(other) == (other != holder and (old self).is_held_by(other))
+  }
+
+  claim if @held.is_empty() { identical(@unseen, old @unseen) }
+
+  was_steering = @held.first()?.holder == holder
+  @held.retain(press => press.holder != holder)
+  if was_steering and @held.first() is some(next) { @unseen = next }
+}
+
+pub fn Hand.release_all(edit self) {
+  claim @held.is_empty()
+
+  @held.clear()
+}
+
+pub fn Hand.mark_seen(edit self) {
+  claim @unseen is none
+
+  @unseen = none
+}
