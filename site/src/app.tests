@@ -268,6 +268,17 @@ test "the years can be hurried, and emptying a charted sea asks first" {
   expect tab.is_visible("The first survey is in the year 100.")
 }
 
+test "emptying the sea asks first, even if the island is younger than a century" {
+  set_time_limit(10m)
+  tab = open_sea()
+  press(tab, 300.0, 200.0)
+  wait(3s)
+  tab.pointer_up()
+  tab.click("Empty the sea")
+  wait(300ms)
+  expect erupted(tab) > 0 and tab.is_visible("Empty the sea?")
+}
+
 test "the island outlasts the loss of the GPU" {
   set_time_limit(10m)
   tab = open_page()
