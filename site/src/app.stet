@@ -1,10 +1,14 @@
 // The page: the sea fills the window, and the panels float over its corners.
 import browser
+import widgets/dialog
 import ./panels/chart { Chart }
 import ./panels/controls { Controls }
 import ./panels/ledger { Ledger }
 import ./panels/slice { Slice }
 import ./session
+
+// There's no undo, so the sea is never emptied without a yes.
+claim before session.empty_the_sea() { dialog.confirm returned true }
 
 view Page() {
   <main class="dark">
