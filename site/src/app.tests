@@ -17,6 +17,7 @@ fn open_page() -> BrowserTab {
 fn open_sea() -> BrowserTab {
   tab = open_page()
   tab.click("Empty the sea")
+  tab.click("Empty it")
   watch(tab, 300ms)
   tab
 }
@@ -277,6 +278,9 @@ test "emptying the sea asks first, even if the island is younger than a century"
   tab.click("Empty the sea")
   wait(300ms)
   expect erupted(tab) > 0 and tab.is_visible("Empty the sea?")
+  tab.click("Cancel")
+  wait(300ms)
+  expect erupted(tab) > 0 and not tab.is_visible("Empty the sea?")
 }
 
 test "the island outlasts the loss of the GPU" {

@@ -54,12 +54,10 @@ view Toggle(label: Str, icon: icons.Drawing, is_on: Bool, on.toggle) {
 }
 
 fn ask_to_empty() {
-  if not session.coasts.is_empty() {
-    detail = "The island and its chart will be lost."
-    if not await dialog.confirm("Empty the sea?", detail: detail, accept: "Empty it") { return }
+  detail = "The island and its chart will be lost."
+  if await dialog.confirm("Empty the sea?", detail: detail, accept: "Empty it") {
+    session.empty_the_sea()
   }
-
-  session.empty_the_sea()
 }
 
 // With less lava than this about, the vent is still drowned.
