@@ -49,3 +49,19 @@ test "ash in a lake is safe until the sea breaks in" {
   expect after_years(lagoon(false), 20) == lagoon(false)
   expect after_years(lagoon(true), 20).columns[grid.middle].is_underwater()
 }
+
+test "the sea takes ash from all round a lagoon, whichever side it breaks in on" {
+  gap = grid.middle + each(-8, 8, -8 * width, 8 * width)
+  var terrain = Terrain(cell => {
+    out = max((grid.x_of(cell) - width / 2).abs(), (grid.y_of(cell) - grid.height / 2).abs())
+    if out == 8 and cell != gap { meter } else { -2 * meter }
+  })
+
+  for (east, south) in [(-5, -5), (5, -5), (-5, 5), (5, 5)] {
+    terrain.erupt(grid.shifted(grid.middle, east, south), 3 * meter)
+    terrain.quench(grid.shifted(grid.middle, east, south))
+  }
+
+  // Only the lagoon's wall is left, which is seabed.
+  expect after_years(terrain, 50).tally().land == 63
+}
