@@ -50,9 +50,30 @@ pub spec fn keeps_to_open_sea(swell: [Strength], columns: [Column]) -> Bool {
   }
 }
 
+// The ocean has a full swell, and it can only die away little by little. Any other water has half
+// of that, or else at least 96% of what each neighbor has.
+pub spec fn reaches_every_bay(swell: [Strength], columns: [Column]) -> Bool {
+  swell.size == grid.cell_count
+    and columns.size == grid.cell_count
+    and every cell: Cell { has_its_share(swell, columns, cell) }
+}
+
+spec fn has_its_share(swell: [Strength], columns: [Column], cell: Cell) -> Bool {
+  require swell.size == grid.cell_count and columns.size == grid.cell_count
+
+  if column.top_of(columns[cell]) >= 0 { return true }
+  if grid.is_on_rim(cell) { return swell[cell] == full_strength }
+  swell[cell] >= full_strength / 2
+    or (swell[cell] >= swell[cell - 1] * 96 / 100
+      and swell[cell] >= swell[cell + 1] * 96 / 100
+      and swell[cell] >= swell[cell - width] * 96 / 100
+      and swell[cell] >= swell[cell + width] * 96 / 100)
+}
+
 // The swell's strength in each cell.
 pub fn over(terrain: Terrain) -> List<Strength> {
   claim keeps_to_open_sea(result, terrain.columns)
+  claim reaches_every_bay(result, terrain.columns)
 
   var swell = List<Strength>.filled(grid.cell_count, 0)
 
