@@ -80,8 +80,18 @@ pub fn over(terrain: Terrain) -> List<Strength> {
   // It runs in from the southwest.
   for y in reverse 0..grid.height {
     invariant keeps_to_open_sea(swell, terrain.columns)
+    invariant has_full_rim(swell, terrain.columns, (y + 1) * width)
 
-    for x in 0..width { raise(edit swell, terrain, y * width + x) }
+    for x in 0..width {
+      invariant has_full_rim(swell, terrain.columns, (y + 1) * width)
+      invariant every cell in y * width..y * width + x {
+        if grid.is_on_rim(cell) and column.top_of(terrain.columns[cell]) < 0 {
+          swell[cell] == full_strength
+        }
+      }
+
+      raise(edit swell, terrain, y * width + x)
+    }
   }
 
   // Then it bends around into the lee.
@@ -91,7 +101,53 @@ pub fn over(terrain: Terrain) -> List<Strength> {
     }
   }
 
-  swell
+  // Two sweeps can't follow a bay that turns back on itself, so it goes on until nothing rises.
+  loop {
+    decreases grid.cell_count * full_strength - swell.sum()
+
+    if not fill_bays(edit swell, terrain) { return swell }
+  }
+}
+
+// Sweeps the map once in each direction, and returns whether any swell rose.
+fn fill_bays(edit swell: List<Strength>, terrain: Terrain) -> Bool {
+  proved require keeps_to_open_sea(swell, terrain.columns)
+    and has_full_rim(swell, terrain.columns, 0)
+  claim keeps_to_open_sea(swell, terrain.columns) and has_full_rim(swell, terrain.columns, 0)
+  claim if result {
+    swell.sum() > old swell.sum()
+  } else {
+    reaches_every_bay(swell, terrain.columns)
+  }
+
+  var has_risen = false
+  for k in 0..2 * grid.cell_count {
+    invariant if has_risen {
+      swell.sum() > old swell.sum()
+    } else {
+      identical(swell, old swell)
+        and every cell: Cell { cell >= k or has_its_share(swell, terrain.columns, cell) }
+    }
+
+    cell: Cell = min(k, 2 * grid.cell_count - 1 - k)
+    if swell[cell] < full_strength / 2
+        and not grid.is_on_rim(cell)
+        and terrain.columns[cell].is_underwater() {
+      strength = bent_into(swell, terrain, cell)
+      if strength > swell[cell] { (swell[cell], has_risen) = (strength, true) }
+    }
+  }
+
+  has_risen
+}
+
+// The wet cells on the rim have a full swell, from this cell to the last.
+spec fn has_full_rim(swell: [Strength], columns: [Column], first: Int) -> Bool {
+  swell.size == grid.cell_count and columns.size == grid.cell_count and every cell: Cell {
+    if cell >= first and grid.is_on_rim(cell) and column.top_of(columns[cell]) < 0 {
+      swell[cell] == full_strength
+    }
+  }
 }
 
 // Gives a cell the swell that its neighbors pass on to it.
@@ -106,6 +162,19 @@ fn raise(edit swell: List<Strength>, terrain: Terrain, cell: Cell) {
     return
   }
 
+  proof sail_on(terrain.columns, cell - 1, cell)
+  proof sail_on(terrain.columns, cell + width, cell)
+  kept = 1000 - 25 * max(breaking_depth - depth, 0) / breaking_depth
+  straight = (swell[cell - 1] * 4 + swell[cell + width] * 3) * kept / 7000
+  swell[cell] = max(straight, bent_into(swell, terrain, cell))
+}
+
+// The swell that bends into some water from whichever side has the most.
+fn bent_into(swell: [Strength], terrain: Terrain, cell: Cell) -> Strength {
+  proved require keeps_to_open_sea(swell, terrain.columns)
+  proved require not grid.is_on_rim(cell) and column.top_of(terrain.columns[cell]) < 0
+  claim if result > 0 { is_open_sea(terrain.columns, cell) }
+
   // Swell can come only from these four neighbors, and any that has some is open sea.
   proof sail_on(terrain.columns, cell - 1, cell)
   proof sail_on(terrain.columns, cell + 1, cell)
@@ -113,8 +182,5 @@ fn raise(edit swell: List<Strength>, terrain: Terrain, cell: Cell) {
   proof sail_on(terrain.columns, cell + width, cell)
   (west, east) = (swell[cell - 1], swell[cell + 1])
   (north, south) = (swell[cell - width], swell[cell + width])
-  kept = 1000 - 25 * max(breaking_depth - depth, 0) / breaking_depth
-  straight = (west * 4 + south * 3) * kept / 7000
-  bent = max(max(west, east), max(north, south)) * 96 / 100
-  swell[cell] = max(straight, bent)
+  max(max(west, east), max(north, south)) * 96 / 100
 }
