@@ -43,12 +43,21 @@ pub spec fn Vent.is_erupting(self) -> Bool { @phase != :resting }
 
 pub fn Vent.erupting_cell(self) -> Cell? {
   claim (result is not none) == @is_erupting()
+  claim if result is some(cell) { cell == cell_at(@at) }
 
   if @phase == :resting { none } else { cell_at(@at) }
 }
 
+// A new press opens a vent at the pointer, unless there's one within four cells of it.
+pub spec fn went_to_the_press(before: Vent, after: Vent, input: Input) -> Bool {
+  if input.is_pressed and input.is_new_press and input.pointer is some(place) {
+    identical(after.at, if (place - before.at).length() > 4 { place } else { before.at })
+  }
+}
+
 pub fn Vent.tick(edit self, input: Input) {
   claim if input.is_pressed { @is_erupting() }
+  claim went_to_the_press(old self, self, input)
 
   // Left alone, a vent does no more than finish a tap's burst.
   claim if not input.is_pressed and not input.is_restless and @is_erupting() {

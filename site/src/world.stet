@@ -14,7 +14,7 @@ import ./picture/section { Section }
 import ./picture/survey { Survey, map_size }
 import ./picture/thermal
 import ./rules/island { Island }
-import ./vent { Input, Vent }
+import ./vent { Input, Vent, went_to_the_press }
 
 pub const tick_seconds = 1.0 / island.ticks_per_second
 
@@ -49,6 +49,8 @@ pub fn World.tick(edit self, input: Input) {
   claim @island.terrain.erupted
     == old @island.terrain.erupted + (if @vent.is_erupting() { island.lava_per_tick } else { 0 })
   claim if input.is_pressed { @vent.is_erupting() }
+  claim went_to_the_press(old @vent, @vent, input)
+  claim every Island.tick(_, fed_at, _) returned _ { fed_at == @vent.erupting_cell() }
   claim @island.coasts.starts_with(old @island.coasts)
 
   @time += tick_seconds
