@@ -18,11 +18,13 @@ const blanket = 30 * centimeter
 // Waves build beaches and spits no higher than this.
 const beach_height = 30 * centimeter
 
+// The claims spell out these limits again, so that a slip in a constant can't loosen them.
+
 // A cell is exposed if it's in the open sea or on its shore, and isn't too deep.
 spec fn is_exposed(columns: [Column], cell: Cell) -> Bool {
   require cell < columns.size
 
-  top_of(columns[cell]) > -wave_base
+  top_of(columns[cell]) > -7 * meter
     and (is_open_sea(columns, cell)
       or is_open_sea(columns, cell - 1)
       or is_open_sea(columns, cell + 1)
@@ -46,31 +48,43 @@ spec fn kept_what_is_covered(before: Column, after: Column) -> Bool {
     and (if after.lava > 0 or after.rock > 0 { after.buried_ash == before.buried_ash })
 }
 
+// Nor do they reach what lies under a blanket of loose ash.
+spec fn kept_what_is_blanketed(before: Column, after: Column) -> Bool {
+  if before.loose_ash >= 30 * centimeter {
+    after.rock == before.rock and after.buried_ash == before.buried_ash
+  }
+}
+
 // Waves drop ash only in the open sea, and build nothing higher than a beach.
 spec fn built_only_beaches(before: [Column], after: [Column]) -> Bool {
   before.size == grid.cell_count and after.size == grid.cell_count and every cell: Cell {
     top_of(after[cell]) <= top_of(before[cell])
-      or (is_open_sea(before, cell) and top_of(after[cell]) <= beach_height)
+      or (is_open_sea(before, cell) and top_of(after[cell]) <= 30 * centimeter)
   }
 }
 
 // All that a year of waves may do.
 pub spec fn took_only_what_was_exposed(before: [Column], after: [Column]) -> Bool {
-  before.size == grid.cell_count and after.size == grid.cell_count and every cell: Cell {
+  built_only_beaches(before, after) and every cell: Cell {
     (is_exposed(before, cell) or lost_nothing(before[cell], after[cell]))
       and kept_what_is_covered(before[cell], after[cell])
+      and kept_what_is_blanketed(before[cell], after[cell])
   }
 }
 
 // Returns the swell that did the work.
 pub fn erode(edit terrain: Terrain, year: Size) -> List<Strength> {
   claim took_only_what_was_exposed(old terrain.columns, terrain.columns)
-  claim built_only_beaches(old terrain.columns, terrain.columns)
   claim identical(result, swell.over(old terrain))
 
   strengths = swell.over(terrain)
-  for hit in find_hits(terrain, strengths) {
+  hits = find_hits(terrain, strengths)
+  for done, hit in hits {
     invariant took_only_what_was_exposed(old terrain.columns, terrain.columns)
+    invariant every cell: Cell {
+      (done > 0 and cell <= hits[done - 1].cell)
+        or lost_nothing(old terrain.columns[cell], terrain.columns[cell])
+    }
 
     to = drift(hit.cell, year)
     strike(edit terrain, hit, to, strengths[to])
@@ -85,6 +99,7 @@ data Hit { cell: Cell, strength: Strength, force: Strength }
 fn find_hits(terrain: Terrain, strengths: [Strength]) -> List<Hit> {
   proved require swell.keeps_to_open_sea(strengths, terrain.columns)
   claim every hit in result { is_exposed(terrain.columns, hit.cell) }
+  claim every k in 1..result.size { result[k - 1].cell < result[k].cell }
 
   var hits = List<Hit>()
   for cell, here in terrain.columns {
@@ -128,10 +143,7 @@ fn strike(edit terrain: Terrain, hit: Hit, to: Cell, strength_there: Strength) {
       or (cell == to and strength_there > 0 and top_of(terrain.columns[cell]) <= beach_height)
   }
 
-  // A blanket of ash shields the rock below it.
-  claim if before[hit.cell].loose_ash >= blanket {
-    terrain.columns[hit.cell].rock == before[hit.cell].rock
-  }
+  claim kept_what_is_blanketed(before[hit.cell], terrain.columns[hit.cell])
 
   if terrain.columns[hit.cell].loose_ash < blanket {
     toughness = terrain.toughness[hit.cell]
