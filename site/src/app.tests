@@ -207,6 +207,21 @@ test "a held vent isn't stopped by a second finger or by Space" {
   expect not is_erupting(tab)
 }
 
+fn press_times(tab: BrowserTab, key: Str, times: Int) {
+  for _ in 0..times { tab.press(key) }
+}
+
+test "the arrow keys choose where Space opens a vent" {
+  set_time_limit(10m)
+  tab = open_sea()
+  tab.focus(css("#sea"))
+  press_times(tab, "left", 12)
+  press_times(tab, "up", 5)
+  tab.press("space")
+  watch(tab, 200ms)
+  expect has_sparks(tab, 206, 162) and not has_sparks(tab, 300, 200)
+}
+
 fn hectares(text: Str) -> F64 {
   text.strip_suffix(" hectares")?.to_float() else panic("that isn't an area")
 }
