@@ -222,6 +222,48 @@ test "the arrow keys choose where Space opens a vent" {
   expect has_sparks(tab, 206, 162) and not has_sparks(tab, 300, 200)
 }
 
+// Each press of an arrow key is 8 pixels, from the middle of the cell at (302, 202).
+fn move(tab: BrowserTab, uses_keys: Bool, from: (Int, Int), to: (Int, Int)) {
+  if not uses_keys {
+    tab.point_at(css("#sea"), F64(302 + to.0 * 8), F64(202 + to.1 * 8))
+    return
+  }
+
+  press_times(tab, if to.0 > from.0 { "right" } else { "left" }, (to.0 - from.0).abs())
+  press_times(tab, if to.1 > from.1 { "down" } else { "up" }, (to.1 - from.1).abs())
+}
+
+// Opens a vent, drags it, and points at the ash. Returns the coast and the cross-section.
+fn build_and_explore(tab: BrowserTab, uses_keys: Bool) -> (Text?, List<Bool>) {
+  tab.click("Empty the sea")
+  tab.click("Empty it")
+  wait(300ms)
+  tab.focus(css("#sea"))
+  move(tab, uses_keys, (0, 0), (-6, 3))
+  if uses_keys { tab.key_down("space") } else { tab.pointer_down() }
+  wait(3s)
+  move(tab, uses_keys, (-6, 3), (2, -4))
+  wait(1s)
+  if uses_keys { tab.key_up("space") } else { tab.pointer_up() }
+  move(tab, uses_keys, (2, -4), (-8, 3))
+  watch(tab, 1s)
+  box = tab.bounding_box(css("#section"))
+  shallows = List.filled_by(
+    20,
+    k => is_water(tab.color_at(css("#section"), box.width * F64(k) / 20.0, box.height * 0.72)),
+  )
+
+  (tab.attribute(css(".corner .land"), "d"), shallows)
+}
+
+test "the keys can do all that the pointer does to the sea, with the same result" {
+  set_time_limit(20m)
+  tab = open_page()
+  by_keys = build_and_explore(tab, true)
+  expect by_keys == build_and_explore(tab, false)
+  expect by_keys.0 != "" and by_keys.1.has(true) and by_keys.1.has(false)
+}
+
 fn hectares(text: Str) -> F64 {
   text.strip_suffix(" hectares")?.to_float() else panic("that isn't an area")
 }
