@@ -1,5 +1,6 @@
 // The page: the sea fills the window, and the panels float over its corners.
 import browser
+import shading { vec2 }
 import widgets/dialog
 import ./panels/chart { Chart }
 import ./panels/controls { Controls }
@@ -15,10 +16,14 @@ view Page() {
     <canvas
       id="sea"
       role="img"
-      aria-label="A shallow sea, seen from above. Hold the pointer or Space down to feed a vent."
+      aria-label="A shallow sea, seen from above. Hold the pointer or Space down to feed a vent. The arrow keys choose where."
       on.mount={session.draw_sea_on(element)}
       tabindex="0"
       on.keydown.space={if not event.repeat { session.press(:keyboard) }}
+      on.keydown.left={session.point_by_key(vec2(-1, 0))}
+      on.keydown.right={session.point_by_key(vec2(1, 0))}
+      on.keydown.up={session.point_by_key(vec2(0, -1))}
+      on.keydown.down={session.point_by_key(vec2(0, 1))}
       on.keyup={if event.key == " " { session.release(:keyboard) }}
       on.blur={session.release_all()}
       on.pointerdown={

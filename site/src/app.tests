@@ -217,9 +217,19 @@ test "the arrow keys choose where Space opens a vent" {
   tab.focus(css("#sea"))
   press_times(tab, "left", 12)
   press_times(tab, "up", 5)
+  watch(tab, 0s)
+  expect is_white(tab.color_at(css("#sea"), 214.0, 162.0))
   tab.press("space")
   watch(tab, 200ms)
   expect has_sparks(tab, 206, 162) and not has_sparks(tab, 300, 200)
+
+  // Their ring stops at the edge of the window, and goes when the pointer moves.
+  press_times(tab, "up", 30)
+  watch(tab, 0s)
+  expect is_white(tab.color_at(css("#sea"), 206.0, 7.0))
+  tab.point_at(css("#sea"), 400.0, 200.0)
+  watch(tab, 0s)
+  expect is_water(tab.color_at(css("#sea"), 206.0, 7.0))
 }
 
 // Each press of an arrow key is 8 pixels, from the middle of the cell at (302, 202).

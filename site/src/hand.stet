@@ -11,7 +11,7 @@ data Press { holder: Holder, at: Vec2? }
 
 // `held` is oldest first, and the oldest steers the vent. `unseen` is a press that no tick has seen
 // yet, since a quick tap can begin and end between two.
-pub type Hand { pointer: Vec2? = none, held: List<Press> = [], unseen: Press? = none }
+pub type Hand { pub readonly pointer: Vec2? = none, held: List<Press> = [], unseen: Press? = none }
   // Until a tick has seen a press, nothing can lose it, and only another press can move it.
   claim every method except [mark_seen] {
     if old @unseen is not none { @unseen is not none }

@@ -4,8 +4,9 @@ import gpu
 import graphics
 import shading { Vec2, vec2 }
 import ./hand { Hand, Holder }
-import ./picture/survey { Survey, map_size }
+import ./picture/survey { Survey, center_of, map_size }
 import ./rules/coast { Coast }
+import ./rules/grid
 import ./rules/island { Island }
 import ./rules/terrain { Tally }
 import ./vent { Input }
@@ -14,6 +15,7 @@ import ./world { World, camera, tick_seconds }
 // A slow machine runs the world slower, rather than falling ever further behind.
 const most_ticks_per_frame = 6.25
 const seconds_between_reports = 0.25
+const cells_per_key = 2
 
 // The page opens just as the first island breaks the surface.
 const head_start_ticks = 130
@@ -30,6 +32,8 @@ var is_hurried = false
 var hand = Hand()
 pub live input = Input { ..@hand.input(), is_restless: @is_restless, is_hurried: @is_hurried }
 
+// Where the arrow keys are pointing, unless a real pointer has moved since.
+var aim: Vec2? = none
 var seas_emptied = 0
 
 // The world changes too often to be a var, so the panels read these copies of its figures.
@@ -41,8 +45,24 @@ pub var coasts: List<Coast> = []
 pub fn draw_sea_on(canvas: HTMLCanvasElement) { @sea_canvas = canvas }
 pub fn draw_section_on(canvas: HTMLCanvasElement) { @section_canvas = canvas }
 
-pub fn point(event: PointerEvent) { @hand.point(:pointer(event.id), place_of(event)) }
-pub fn stop_pointing() { @hand.stop_pointing() }
+pub fn point(event: PointerEvent) {
+  @aim = none
+  @hand.point(:pointer(event.id), place_of(event))
+}
+
+pub fn point_by_key(heading: Vec2) {
+  (width, height) = Window.size()
+  shown = camera(F32(max(width, 1)) / F32(max(height, 1)))
+  wanted = (@hand.pointer else center_of(grid.middle)) + heading * cells_per_key
+  place = on_the_map(wanted.max(shown.top_left).min(shown.top_left + shown.size))
+  @aim = place
+  @hand.point(:keyboard, place)
+}
+
+pub fn stop_pointing() {
+  if @aim is none { @hand.stop_pointing() }
+}
+
 pub fn release(holder: Holder) { @hand.release(holder) }
 pub fn release_all() { @hand.release_all() }
 pub fn toggle_restless() { @is_restless = not @is_restless }
@@ -55,18 +75,18 @@ pub fn press(holder: Holder) {
 }
 
 pub fn empty_the_sea() {
-  (@hand, @is_restless, @is_hurried) = (Hand(), false, false)
+  (@hand, @aim, @is_restless, @is_hurried) = (Hand(), none, false, false)
   @seas_emptied += 1
 }
 
 fn place_of(event: PointerEvent) -> Vec2 {
   size = vec2(F32(max(event.width, 1.0)), F32(max(event.height, 1.0)))
   shown = camera(size.x / size.y)
-  place = shown.top_left + vec2(F32(event.x), F32(event.y)) / size * shown.size
-
-  // A long, narrow window shows ocean beyond the edge of the map.
-  place.max(Vec2.zero()).min(map_size)
+  on_the_map(shown.top_left + vec2(F32(event.x), F32(event.y)) / size * shown.size)
 }
+
+// A long, narrow window shows ocean beyond the edge of the map.
+fn on_the_map(place: Vec2) -> Vec2 { place.max(Vec2.zero()).min(map_size) }
 
 // A browser may take its GPU away, as after a long sleep, and then have none for a while.
 task find_gpu {
@@ -131,7 +151,7 @@ fn animate(edit world: World, canvas: HTMLCanvasElement) {
 
 fn draw(world: World, survey: Survey, canvas: HTMLCanvasElement) {
   graphics.resize_to_display(canvas, most_pixels: 2_500_000)
-  world.draw(canvas, survey, @shows_heat)
+  world.draw(canvas, survey, @shows_heat, @aim)
   if @section_canvas is some(inset) {
     graphics.resize_to_display(inset)
     world.draw_section(inset, survey)

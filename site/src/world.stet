@@ -11,6 +11,7 @@ import ./picture/maps { Maps, Spot }
 import ./picture/plume { Plume }
 import ./picture/sea
 import ./picture/section { Section }
+import ./picture/sight
 import ./picture/survey { Survey, map_size }
 import ./picture/thermal
 import ./rules/island { Island }
@@ -76,7 +77,7 @@ pub fn World.draw_section(self, canvas: HTMLCanvasElement, surveyed: Survey) {
   @section.draw(canvas, surveyed.samples, F32(@time))
 }
 
-pub fn World.draw(self, canvas: HTMLCanvasElement, surveyed: Survey, shows_heat: Bool) {
+pub fn World.draw(self, canvas: HTMLCanvasElement, surveyed: Survey, shows_heat: Bool, aim: Vec2?) {
   var frame = Frame(canvas)
   view = camera(F32(frame.width) / F32(frame.height))
   sky = Sky(F32(@time), @gloom)
@@ -94,6 +95,8 @@ pub fn World.draw(self, canvas: HTMLCanvasElement, surveyed: Survey, shows_heat:
       @flock.draw(edit pass, sky)
       @plume.draw(edit pass, sky)
     }
+
+    if aim is some(at) { sight.draw(edit pass, at) }
   })
 
   halo = bloom.halo(edit frame, scene)
