@@ -67,6 +67,8 @@ pub fn Flows.step(edit self, edit terrain: Terrain) -> List<Splash> {
   claim lists_the_lava(@covered, flowed)
     and kept_clear_of(@covered, old terrain.columns, terrain.columns)
 
+  claim before Terrain.move_lava(now, from, to, _) { runs_downhill(now.columns, from, to) }
+
   @flow_on(edit terrain)
   @covered = @molten
   @chill(edit terrain)
@@ -88,6 +90,14 @@ fn as_flowed(take flows: Flows, take terrain: Terrain) -> Terrain {
 }
 
 // ## Flowing
+
+// The cells touch, and the lava stands higher in the first. A roof adds nothing to its height.
+spec fn runs_downhill(columns: [Column], from: Cell, to: Cell) -> Bool {
+  columns.size == grid.cell_count
+    and -1 <= from % width - to % width <= 1
+    and -1 <= from / width - to / width <= 1
+    and floor_of(columns[from]) + columns[from].lava > floor_of(columns[to]) + columns[to].lava
+}
 
 // No heat was lost, and no lava hardened.
 spec fn only_flowed(before: [Column], after: [Column]) -> Bool {
