@@ -80,7 +80,6 @@ pub fn over(terrain: Terrain) -> List<Strength> {
   // It runs in from the southwest.
   for y in reverse 0..grid.height {
     invariant keeps_to_open_sea(swell, terrain.columns)
-    invariant has_full_rim(swell, terrain.columns, (y + 1) * width)
 
     for x in 0..width {
       invariant has_full_rim(swell, terrain.columns, (y + 1) * width)
@@ -162,6 +161,7 @@ fn raise(edit swell: List<Strength>, terrain: Terrain, cell: Cell) {
     return
   }
 
+  // It runs straight in from these two neighbors.
   proof sail_on(terrain.columns, cell - 1, cell)
   proof sail_on(terrain.columns, cell + width, cell)
   kept = 1000 - 25 * max(breaking_depth - depth, 0) / breaking_depth

@@ -80,6 +80,7 @@ pub fn erode(edit terrain: Terrain, year: Size) -> List<Strength> {
   strengths = swell.over(terrain)
   hits = find_hits(terrain, strengths)
   for done, hit in hits {
+    // Each cell is hit once, in order, so it still has its blanket when its turn comes.
     invariant took_only_what_was_exposed(old terrain.columns, terrain.columns)
     invariant every cell: Cell {
       (done > 0 and cell <= hits[done - 1].cell)
