@@ -321,7 +321,7 @@ test "the page opens on an eruption, which goes on until the viewer takes over" 
   expect erupted(tab) > after_tap
 }
 
-test "the years can be hurried, and emptying a charted sea asks first" {
+test "the years can be hurried, and emptying the sea clears its chart" {
   set_time_limit(10m)
   tab = open_sea()
   tab.click("Hurry the years")
