@@ -44,7 +44,7 @@ fn colors_around(tab: BrowserTab, x: Int, y: Int, gap: Int) -> List<TestColor> {
   )
 }
 
-// A square 60 pixels across, read closely enough to find a crack or a gull.
+// A square 60 pixels across, read closely enough to find a gull.
 fn colors_all_over(tab: BrowserTab, x: Int, y: Int) -> List<TestColor> {
   List
     .filled_by(9, k => colors_around(tab, x + (k % 3 - 1) * 21, y + (k / 3 - 1) * 21, 3))
@@ -129,17 +129,28 @@ test "a long press makes lava glow in the dark, and then come rock, moss and gul
   // Soon no lava is bare, and what's left glows through cracks in a dark roof.
   tab.pointer_up()
   watch(tab, 3s)
-  crust = colors_all_over(tab, 340, 180)
-  expect crust.count(color => color.r > color.g + 60) > 3 and crust.count(is_rock) > 200
+  expect colors_all_over(tab, 340, 180).count(is_rock) > 200
+
+  // A crack is about a pixel wide, so this reads every pixel around the vent.
+  crust = List.filled_by(900, k => tab.color_at(css("#sea"), F64(325 + k % 30), F64(165 + k / 30)))
+  expect crust.count(color => color.r > color.g + 60) > 10
 
   watch(tab, 7s)
   cooled = colors_around(tab, 340, 180, 10)
   expect not cooled.any(is_glowing) and cooled.count(is_rock) > 25
 
-  // Surf doesn't reach the middle of the island, so anything white there is a gull.
+  // Surf doesn't reach the middle of the island, so anything white there is a gull. They wheel
+  // in and out of it, so this looks more than once.
   watch(tab, 12s)
-  inland = colors_all_over(tab, 340, 180)
-  expect inland.count(is_green) > 100 and 0 < inland.count(is_white) < 30
+  var sightings = 0
+  for _ in 0..5 {
+    inland = colors_all_over(tab, 340, 180)
+    expect inland.count(is_green) > 100 and inland.count(is_white) < 30
+    sightings += inland.count(is_white)
+    watch(tab, 500ms)
+  }
+
+  expect sightings > 0
 
   // The vent was fed for 726 ticks.
   expect ledger(tab) is [0, rock, ash, _] and rock > 0 and rock + ash == 726 * 1188
