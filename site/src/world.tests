@@ -1,3 +1,5 @@
+import shading { vec2 }
+import ./rules/column
 import ./rules/island { ticks_per_second }
 
 const feeding = Input { pointer: map_size / 2, is_pressed: true }
@@ -40,4 +42,51 @@ test "a volcano that's left to itself has the same ten coasts, hurried or not" {
   expect hurried.island.coasts.map(charted => charted.land)
     == [1413, 1162, 962, 1508, 2167, 1856, 1646, 1457, 1304, 1170]
   expect hurried.island.coasts == unhurried.island.coasts
+}
+
+type Offset = Int where -12 <= it <= 12
+type Ticks = Int where 1 <= it <= 20
+type Doing = nothing | pressing(east: Offset, south: Offset) | letting_it_erupt
+
+data Spell { doing: Doing, ticks: Ticks, is_hurried: Bool }
+
+type Spells = List<Spell> where it.size <= 6
+
+fn input_for(doing: Doing, is_first_tick: Bool) -> Input {
+  match doing {
+    :nothing => Input {}
+    :letting_it_erupt => Input { is_restless: true }
+    :pressing(east, south) => Input {
+      pointer: map_size / 2 + vec2(F32(east), F32(south)),
+      is_pressed: true,
+      is_new_press: is_first_tick,
+    }
+  }
+}
+
+// Its vent is just dry, so there's lava that has yet to set.
+fn young_world() -> World {
+  var world = World()
+  while world.island.terrain.tally().lava < 100 * column.meter { play(edit world, feeding, false) }
+  world
+}
+
+test "whatever the viewer does, a hurried quiet tick is four plain ones, and any other is one" (
+  spells: Spells,
+) {
+  set_time_limit(5m)
+  var world = young_world(), plain = copy world
+  for spell in spells {
+    for ticks in 0..spell.ticks {
+      (input, time_before) = (input_for(spell.doing, ticks == 0), world.time)
+      play(edit world, input, spell.is_hurried)
+      is_quiet = world.vent.erupting_cell() is none
+      for _ in 0..(if spell.is_hurried and is_quiet { 4 } else { 1 }) { plain.tick(input) }
+      is_same = world.island == plain.island and world.vent == plain.vent
+      expect is_same
+
+      // The water moves by this clock.
+      expect world.time == time_before + tick_seconds
+    }
+  }
 }
