@@ -337,7 +337,21 @@ test "the years can be hurried, and emptying the sea clears its chart" {
   tab = open_sea()
   tab.click("Hurry the years")
   watch(tab, 4s)
-  expect 110 < year(tab) < 130
+
+  // That's about a thousand ticks, and the first 312 are spent gathering pace.
+  expect 100 < year(tab) < 115
+
+  // At full pace, a century takes about 3.4 seconds. The figures are renewed every 0.3.
+  start = year(tab)
+  wait(3300ms)
+  expect 97 <= year(tab) - start <= 98
+
+  // An eruption isn't hurried.
+  press(tab, 300.0, 200.0)
+  wait(3s)
+  tab.pointer_up()
+  wait(1s)
+  expect erupted(tab) == 213_840
 
   tab.click("Empty the sea")
   tab.click("Empty it")

@@ -14,6 +14,10 @@ import ./world { World, camera, tick_seconds }
 
 // A slow machine runs the world slower, rather than falling ever further behind.
 const most_ticks_per_frame = 6.25
+
+// Nor does it hurry any further into a frame than this, so a press isn't kept waiting.
+const time_to_hurry = 20ms
+
 const seconds_between_reports = 0.25
 const cells_per_key = 2
 
@@ -28,9 +32,9 @@ pub var shows_heat = false
 
 // The volcano erupts by itself until the viewer takes over.
 var is_restless = true
-var is_hurried = false
+pub var is_hurried = false
 var hand = Hand()
-pub live input = Input { ..@hand.input(), is_restless: @is_restless, is_hurried: @is_hurried }
+pub live input = Input { ..@hand.input(), is_restless: @is_restless }
 
 // Where the arrow keys are pointing, unless a real pointer has moved since.
 var aim: Vec2? = none
@@ -132,9 +136,11 @@ fn animate(edit world: World, canvas: HTMLCanvasElement) {
     last_frame = now
 
     unspent = min(unspent + seconds, most_ticks_per_frame * tick_seconds)
+    deadline = Clock.monotonic() + time_to_hurry
     while unspent >= tick_seconds {
       world.tick(@input)
       @hand.mark_seen()
+      if @is_hurried { world.hurry(@input, () => Clock.monotonic() < deadline) }
       unspent -= tick_seconds
     }
 

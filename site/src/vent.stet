@@ -23,7 +23,6 @@ pub data Input {
   is_pressed: Bool = false,
   is_new_press: Bool = false,
   is_restless: Bool = false,
-  is_hurried: Bool = false,
 }
 
 type Phase = resting | fed | erupting_alone

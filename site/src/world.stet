@@ -51,17 +51,58 @@ pub fn World.tick(edit self, input: Input) {
     == old @island.terrain.erupted + (if @vent.is_erupting() { island.lava_per_tick } else { 0 })
   claim if input.is_pressed { @vent.is_erupting() }
   claim went_to_the_press(old @vent, @vent, input)
-  claim every Island.tick(_, fed_at, _) returned _ { fed_at == @vent.erupting_cell() }
+  claim every Island.tick(_, fed_at) returned _ { fed_at == @vent.erupting_cell() }
   claim @island.coasts.starts_with(old @island.coasts)
 
   @time += tick_seconds
   @vent.tick(input)
   erupting = @vent.erupting_cell()
   @gloom = saturate(@gloom + F32(tick_seconds) / (if erupting is none { -8 } else { 7 }))
-  @island.tick(erupting, is_hurried: input.is_hurried)
+  @island.tick(erupting)
   @plume.tick(@island, erupting, F32(tick_seconds))
   @flock.tick(@island, erupting is not none, F32(tick_seconds))
   @section.tick(@island.terrain, @place_of_interest(input), F32(tick_seconds))
+}
+
+// Follows a tick when the years are hurried. It stops short if the machine runs out of time, which
+// just leaves those ticks for later.
+pub fn World.hurry(edit self, input: Input, has_time: fn() -> Bool) {
+  claim @island.terrain.erupted == old @island.terrain.erupted
+  claim @island.coasts.starts_with(old @island.coasts)
+  claim identical(self, World { ..old self, island: @island, vent: @vent })
+
+  for _ in 1..island.hurried_speed {
+    if not has_time() { return }
+    @tick_early(input)
+  }
+}
+
+// Gives the island and the vent just what the next tick would, unless there's an eruption to show.
+// The gulls, the steam and the water keep their own time.
+fn World.tick_early(edit self, input: Input) {
+  require @island.is_within_limits()
+  claim never panics
+  claim terminates
+  spec next = as_ticked(old self, input)
+  claim if (old @vent).is_erupting() or next.vent.is_erupting() {
+    identical(self, old self)
+  } else {
+    identical(self, World { ..old self, island: next.island, vent: next.vent })
+  }
+
+  var next_vent = copy @vent
+  next_vent.tick(input)
+  if @vent.erupting_cell() is not none or next_vent.erupting_cell() is not none { return }
+  @vent = next_vent
+  @island.tick(none)
+}
+
+// For claims: the world after its next tick.
+fn as_ticked(take world: World, input: Input) -> World {
+  proved require world.island.is_within_limits()
+
+  world.tick(input)
+  world
 }
 
 // The cross-section follows a pointer that's exploring the land, or else an eruption.

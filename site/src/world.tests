@@ -6,21 +6,22 @@ const feeding = Input { pointer: map_size / 2, is_pressed: true }
 
 // A sixtieth of a second, as the page plays it.
 fn play(edit world: World, input: Input, is_hurried: Bool) {
-  world.tick(Input { ..input, is_hurried })
+  world.tick(input)
+  if is_hurried { world.hurry(input, () => true) }
 }
 
-// Feeds the middle, and lets go. Returns the year in which the last lava set, and the areas of the
+// Feeds the middle, and lets go. Returns the last year in which lava was seen, and the areas of the
 // first four coasts. `is_hurried` is asked about each tick since letting go.
 fn history(seconds: Int, is_hurried: fn(Int) -> Bool) -> (Int, List<Int>) {
-  var world = World(), ticks = 0, set_in = 0
+  var world = World(), ticks = 0, molten_until = 0
   for _ in 0..seconds * ticks_per_second { play(edit world, feeding, false) }
   while world.island.year < 400 {
     play(edit world, Input {}, is_hurried(ticks))
     ticks += 1
-    if set_in == 0 and world.island.terrain.tally().lava == 0 { set_in = world.island.year }
+    if world.island.terrain.tally().lava > 0 { molten_until = world.island.year }
   }
 
-  (set_in, world.island.coasts.map(charted => charted.land))
+  (molten_until, world.island.coasts.map(charted => charted.land))
 }
 
 test "an island has the same history whether or not the years are hurried" {
@@ -88,5 +89,43 @@ test "whatever the viewer does, a hurried quiet tick is four plain ones, and any
       // The water moves by this clock.
       expect world.time == time_before + tick_seconds
     }
+  }
+}
+
+test "a slow machine hurries only while it has time, and skips nothing" {
+  var world = young_world(), plain = copy world
+  spare_ticks = each(0..=3)
+  for _ in 0..30 {
+    var asked = 0
+    world.tick(Input {})
+    world.hurry(Input {}, () => {
+      asked += 1
+      asked <= spare_ticks
+    })
+  }
+
+  for _ in 0..30 * (1 + spare_ticks) { plain.tick(Input {}) }
+  is_same = world.island == plain.island and world.vent == plain.vent
+  expect is_same
+}
+
+// The ticks that the viewer waits for the vent to start or stop.
+fn ticks_until(edit world: World, is_erupting: Bool, is_hurried: Bool) -> Int {
+  var ticks = 0
+  while (world.vent.erupting_cell() is not none) != is_erupting {
+    play(edit world, Input { is_restless: true }, is_hurried)
+    ticks += 1
+  }
+
+  ticks
+}
+
+test "hurrying quarters the rest between eruptions, and shows the whole of each" {
+  set_time_limit(5m)
+  var hurried = World(), plain = World()
+  for _ in 0..2 {
+    rest = ticks_until(edit plain, true, false)
+    expect (ticks_until(edit hurried, true, true) - rest / 4).abs() <= 1
+    expect ticks_until(edit hurried, false, true) == ticks_until(edit plain, false, false)
   }
 }

@@ -24,7 +24,7 @@ pub view Controls() {
     <Toggle
       label="Hurry the years"
       icon={icons.fast_forward}
-      is_on={session.input.is_hurried}
+      is_on={session.is_hurried}
       on.toggle={session.toggle_hurry()}
     />
     <button

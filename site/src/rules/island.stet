@@ -20,7 +20,9 @@ pub const lava_per_tick = lava_steps_per_tick * 9 * vent_flow
 const days_per_year = 365
 const erupting_pace = 6
 const quiet_pace = 45
-const hurried_pace = 180
+
+// Hurrying runs this many ticks in the time of one. The rules can't tell, and so can't differ.
+pub const hurried_speed = 4
 
 // The calendar has to end somewhere. Even hurried years would take a million real ones to get here.
 const last_year = 1_000_000_000_000_000
@@ -89,9 +91,10 @@ spec fn fed_by(vent: Cell?) -> Int {
   if vent is none { 0 } else { 9 * vent_flow }
 }
 
-// Whether there's room for another tick. There is for at least a year of real time.
+// Whether there's room for another tick. There is for at least a year of real time, hurried or
+// not, since an eruption is never hurried.
 pub fn Island.is_within_limits(self) -> Bool {
-  claim if @year <= ticks_in_a_real_year
+  claim if @year <= ticks_in_a_real_year * hurried_speed
       and @terrain.erupted <= ticks_in_a_real_year * lava_per_tick {
     result
   }
@@ -100,7 +103,7 @@ pub fn Island.is_within_limits(self) -> Bool {
 }
 
 // `vent` is where lava is being fed, if it is.
-pub fn Island.tick(edit self, vent: Cell?, is_hurried: Bool = false) {
+pub fn Island.tick(edit self, vent: Cell?) {
   require @is_within_limits()
   claim never panics
   claim terminates
@@ -141,7 +144,7 @@ pub fn Island.tick(edit self, vent: Cell?, is_hurried: Bool = false) {
   }
 
   @settle(vent)
-  days = @days + @days_per_tick(is_hurried)
+  days = @days + @days_per_tick()
   @days = days % days_per_year
   if days >= days_per_year { @pass_year() }
 }
@@ -190,10 +193,7 @@ fn Island.settle(edit self, vent: Cell?) {
   ash.slump(edit @terrain, @ticks)
 }
 
-fn Island.days_per_tick(self, is_hurried: Bool) -> Size {
-  if is_hurried and @quiet_ticks > 0 { return hurried_pace }
-  min(erupting_pace + @quiet_ticks / 8, quiet_pace)
-}
+fn Island.days_per_tick(self) -> Size { min(erupting_pace + @quiet_ticks / 8, quiet_pace) }
 
 fn Island.step_lava(edit self, vent: Cell?) {
   proved require @terrain.erupted + fed_by(vent) <= most_material

@@ -68,10 +68,9 @@ test "new lava clears the plants that it reaches, however thin it is, and spares
   expect years == 3 and cleared > 50 and spared > 50
 }
 
-test "a year takes about a second in an eruption, hurried or not, and a quiet century about 14" {
+test "a year takes about a second in an eruption, and a quiet century about 14" {
   var island = Island()
-  is_hurried = each(false, true)
-  for _ in 0..5 * ticks_per_second { island.tick(grid.middle, is_hurried: is_hurried) }
+  run(edit island, 5, grid.middle)
   expect island.year == 4
 
   // It gathers pace over five seconds, and then a second is 7.4 years.
@@ -161,9 +160,9 @@ fn expect_true_coast(columns: [Column], charted: Coast) {
   expect charted.land == land and charted.shores.sum(shore => shore.size) == sides
 }
 
-fn checked_tick(edit island: Island, vent: Cell?, is_hurried: Bool = false) {
+fn checked_tick(edit island: Island, vent: Cell?) {
   before = copy island
-  island.tick(vent, is_hurried: is_hurried)
+  island.tick(vent)
 
   years = island.year - before.year
   var added = 0, heat_added = 0, molten = 0
@@ -245,14 +244,14 @@ test "the rules hold through any series of vents" (history: History) {
         vent = cell
         for _ in 0..ticks { checked_tick(edit island, vent) }
       }
-      :rest(ticks, is_hurried) => for _ in 0..ticks {
-        checked_tick(edit island, none, is_hurried: is_hurried)
+      :rest(ticks, is_hurried) => for _ in 0..ticks * (if is_hurried { hurried_speed } else { 1 }) {
+        checked_tick(edit island, none)
       }
     }
   }
 
   // Whatever came before, the century is charted, and the lava all hardens within 20 seconds.
-  while island.year < 100 { checked_tick(edit island, none, is_hurried: true) }
+  while island.year < 100 { checked_tick(edit island, none) }
   for _ in 0..20 * ticks_per_second {
     if island.flows.molten.is_empty() { break }
     island.tick(none)
