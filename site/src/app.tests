@@ -218,6 +218,26 @@ test "a held vent isn't stopped by a second finger or by Space" {
   expect not is_erupting(tab)
 }
 
+test "opening the browser's menu ends the mouse's press, though no release comes" {
+  set_time_limit(10m)
+  tab = open_sea()
+  press(tab, 200.0, 160.0)
+  wait(1s)
+  tab.fire_event(css("#sea"), "contextmenu")
+  expect not is_erupting(tab) and erupted(tab) == 60 * 1188
+
+  // The next press works as usual, and Space outlasts a menu.
+  tab.pointer_up()
+  press(tab, 400.0, 240.0)
+  watch(tab, 200ms)
+  expect is_erupting(tab) and has_sparks(tab, 400, 240)
+  tab.key_down("space")
+  tab.fire_event(css("#sea"), "contextmenu")
+  expect is_erupting(tab)
+  tab.key_up("space")
+  expect not is_erupting(tab)
+}
+
 fn press_times(tab: BrowserTab, key: Str, times: Int) {
   for _ in 0..times { tab.press(key) }
 }
