@@ -238,6 +238,28 @@ test "opening the browser's menu ends the mouse's press, though no release comes
   expect not is_erupting(tab)
 }
 
+test "wherever a menu opens, and whatever is down, only a finger or Space goes on feeding the vent" {
+  set_time_limit(20m)
+  tab = open_sea()
+  for has_finger in [false, true] {
+    for has_space in [false, true] {
+      // A press may have been dragged over a panel.
+      for target in [css("#sea"), "Open the chart", "See the heat"] {
+        press(tab, 200.0, 160.0)
+        if has_finger { tab.finger_down(css("#sea"), 400.0, 240.0) }
+        if has_space { tab.key_down("space") }
+        tab.fire_event(target, "contextmenu")
+        expect is_erupting(tab) == (has_finger or has_space)
+
+        if has_finger { tab.finger_up() }
+        if has_space { tab.key_up("space") }
+        expect not is_erupting(tab)
+        tab.pointer_up()
+      }
+    }
+  }
+}
+
 fn press_times(tab: BrowserTab, key: Str, times: Int) {
   for _ in 0..times { tab.press(key) }
 }
