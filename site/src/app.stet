@@ -12,7 +12,9 @@ import ./session
 claim before session.empty_the_sea() { dialog.confirm returned true }
 
 view Page() {
-  <main class="dark">
+  // The browser's menu may swallow a release. It can open over a panel, and its event's id needn't
+  // be that of the pointer that's down.
+  <main class="dark" on.contextmenu={if not event.touch { session.release_mice_and_pens() }}>
     <canvas
       id="sea"
       role="img"
@@ -28,12 +30,12 @@ view Page() {
       on.blur={session.release_all()}
       on.pointerdown={
         session.point(event)
-        if event.button == 0 { session.press(:pointer(event.id)) }
+        if event.button == 0 { session.press(session.holder_of(event)) }
       }
       on.pointermove={session.point(event)}
       on.pointerleave={session.stop_pointing()}
-      on.pointerup={session.release(:pointer(event.id))}
-      on.pointercancel={session.release(:pointer(event.id))}
+      on.pointerup={session.release(session.holder_of(event))}
+      on.pointercancel={session.release(session.holder_of(event))}
       on.contextmenu={if event.touch { event.prevent_default() }}
     ></canvas>
     if session.has_gpu == false {

@@ -3,8 +3,7 @@
 import shading { Vec2 }
 import ./vent { Input }
 
-// A pointer is a mouse, a pen or one finger.
-pub type Holder = keyboard | pointer(id: Int)
+pub type Holder = keyboard | mouse_or_pen(id: Int) | finger(id: Int)
 
 // With no place of its own, a press is wherever the vent is.
 data Press { holder: Holder, at: Vec2? }
@@ -16,10 +15,10 @@ pub type Hand { pub readonly pointer: Vec2? = none, held: List<Press> = [], unse
   claim every method except [mark_seen] {
     if old @unseen is not none { @unseen is not none }
   }
-  claim every method except [press, release, mark_seen] {
+  claim every method except [press, release, release_mice_and_pens, mark_seen] {
     if old @unseen is not none { identical(@input(), (old self).input()) }
   }
-  claim every method except [press, release, release_all] {
+  claim every method except [press, release, release_mice_and_pens, release_all] {
     every holder: Holder { @is_held_by(holder) == (old self).is_held_by(holder) }
   }
 
@@ -62,7 +61,6 @@ pub fn Hand.press(edit self, holder: Holder) {
   @held.push(press)
 }
 
-// If this one was steering, the next takes over as if it had just been pressed.
 pub fn Hand.release(edit self, holder: Holder) {
   claim every other: Holder {
     @is_held_by(other) == (other != holder and (old self).is_held_by(other))
@@ -70,9 +68,24 @@ pub fn Hand.release(edit self, holder: Holder) {
 
   claim if @held.is_empty() { identical(@unseen, old @unseen) }
 
-  was_steering = @held.first()?.holder == holder
-  @held.retain(press => press.holder != holder)
-  if was_steering and @held.first() is some(next) { @unseen = next }
+  end_presses(edit @held, edit @unseen, other => other == holder)
+}
+
+pub fn Hand.release_mice_and_pens(edit self) {
+  claim every holder: Holder {
+    @is_held_by(holder) == (holder is not :mouse_or_pen(_) and (old self).is_held_by(holder))
+  }
+
+  claim if @held.is_empty() { identical(@unseen, old @unseen) }
+
+  end_presses(edit @held, edit @unseen, holder => holder is :mouse_or_pen(_))
+}
+
+// If one of them was steering, the next takes over as if it had just been pressed.
+fn end_presses(edit held: List<Press>, edit unseen: Press?, is_ended: fn(Holder) -> Bool) {
+  was_steering = held.first() is some(oldest) and is_ended(oldest.holder)
+  held.retain(press => not is_ended(press.holder))
+  if was_steering and held.first() is some(next) { unseen = next }
 }
 
 pub fn Hand.release_all(edit self) {

@@ -21,11 +21,11 @@ test "each press erupts where it lands, for a quarter of a second or as long as 
 ) {
   var hand = Hand(), vent = Vent()
   for touch in touches {
-    hand.point(:pointer(1), spot(touch.place))
-    hand.press(:pointer(1))
+    hand.point(:finger(1), spot(touch.place))
+    hand.press(:finger(1))
     for ticks in 0..=touch.held + touch.rest {
       if ticks == touch.held {
-        hand.release(:pointer(1))
+        hand.release(:finger(1))
         hand.stop_pointing()
       }
 
@@ -37,11 +37,15 @@ test "each press erupts where it lands, for a quarter of a second or as long as 
 }
 
 type Finger = Int where 0 <= it <= 2
+type Mouse = Int where 0 <= it <= 1
 
 type Gesture =
   | land(Finger, Place)
   | slide(Finger, Place)
   | lift(Finger)
+  | click(Mouse, Place)
+  | unclick(Mouse)
+  | open_menu
   | press_space
   | lift_space
   | lose_focus
@@ -54,18 +58,31 @@ test "the vent is fed just while something is down, and follows what's been down
   for gesture in gestures + [:pause] {
     match gesture {
       :land(finger, place) => {
-        hand.point(:pointer(finger), spot(place))
-        hand.press(:pointer(finger))
+        hand.point(:finger(finger), spot(place))
+        hand.press(:finger(finger))
         places[finger] = spot(place)
-        down = down.filter(other => other != :pointer(finger)) + [:pointer(finger)]
+        down = down.filter(other => other != :finger(finger)) + [:finger(finger)]
       }
       :slide(finger, place) => {
-        hand.point(:pointer(finger), spot(place))
+        hand.point(:finger(finger), spot(place))
         places[finger] = spot(place)
       }
       :lift(finger) => {
-        hand.release(:pointer(finger))
-        down.retain(other => other != :pointer(finger))
+        hand.release(:finger(finger))
+        down.retain(other => other != :finger(finger))
+      }
+      :click(mouse, place) => {
+        hand.point(:mouse_or_pen(mouse), spot(place))
+        hand.press(:mouse_or_pen(mouse))
+        down = down.filter(other => other != :mouse_or_pen(mouse)) + [:mouse_or_pen(mouse)]
+      }
+      :unclick(mouse) => {
+        hand.release(:mouse_or_pen(mouse))
+        down.retain(other => other != :mouse_or_pen(mouse))
+      }
+      :open_menu => {
+        hand.release_mice_and_pens()
+        down.retain(other => other is :keyboard | :finger(_))
       }
       :press_space => {
         hand.press(:keyboard)
@@ -82,8 +99,19 @@ test "the vent is fed just while something is down, and follows what's been down
       :pause => {
         for _ in 0..15 { expect tick(edit hand, edit vent) or down.is_empty() }
         expect tick(edit hand, edit vent) == not down.is_empty()
-        if down.first() is some(:pointer(finger)) { expect hand.input().pointer == places[finger] }
+        if down.first() is some(:finger(finger)) { expect hand.input().pointer == places[finger] }
       }
     }
   }
+}
+
+test "when a menu ends the mouse's press, a finger takes the vent over" {
+  var hand = Hand(), vent = Vent()
+  hand.point(:mouse_or_pen(1), spot(0))
+  hand.press(:mouse_or_pen(1))
+  hand.point(:finger(2), spot(3))
+  hand.press(:finger(2))
+  expect tick(edit hand, edit vent) and vent.at == spot(0)
+  hand.release_mice_and_pens()
+  expect tick(edit hand, edit vent) and vent.at == spot(3)
 }

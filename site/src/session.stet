@@ -49,9 +49,13 @@ pub var coasts: List<Coast> = []
 pub fn draw_sea_on(canvas: HTMLCanvasElement) { @sea_canvas = canvas }
 pub fn draw_section_on(canvas: HTMLCanvasElement) { @section_canvas = canvas }
 
+pub fn holder_of(event: PointerEvent) -> Holder {
+  if event.touch { :finger(event.id) } else { :mouse_or_pen(event.id) }
+}
+
 pub fn point(event: PointerEvent) {
   @aim = none
-  @hand.point(:pointer(event.id), place_of(event))
+  @hand.point(holder_of(event), place_of(event))
 }
 
 pub fn point_by_key(heading: Vec2) {
@@ -68,6 +72,7 @@ pub fn stop_pointing() {
 }
 
 pub fn release(holder: Holder) { @hand.release(holder) }
+pub fn release_mice_and_pens() { @hand.release_mice_and_pens() }
 pub fn release_all() { @hand.release_all() }
 pub fn toggle_restless() { @is_restless = not @is_restless }
 pub fn toggle_heat() { @shows_heat = not @shows_heat }
