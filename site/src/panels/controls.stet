@@ -74,8 +74,10 @@ fn hint(input: Input, tally: Tally) -> Str {
     "Press and hold on the shallows to feed a vent."
   } else if tally.land == 0 {
     "The sea has it all. Hold longer, since rock outlasts ash."
-  } else {
+  } else if tally.ashy_land * 10 >= tally.land {
     "The waves take the loose ash first. Hold to erupt again."
+  } else {
+    "Rock gives way slowly. Hold to erupt again, or hurry the years."
   }
 }
 

@@ -1,7 +1,7 @@
 // All the columns of the map. Other modules decide what should move, but they can only move it
 // through these methods, so none of them can create or lose material.
 import shading { noise, random, vec2 }
-import ./column { Amount, Column, Melt, Seabed, material_in, most_material, top_of }
+import ./column { Amount, Column, Melt, Seabed, centimeter, material_in, most_material, top_of }
 import ./grid { Cell }
 
 pub type Toughness = Int where 40 <= it <= 160
@@ -86,14 +86,19 @@ pub fn Terrain.quench(edit self, cell: Cell) { @columns[cell].quench() }
 pub fn Terrain.break_roof(edit self, cell: Cell) { @columns[cell].break_roof() }
 pub fn Terrain.grind(edit self, cell: Cell, most: Amount) { @columns[cell].grind(most) }
 
-// What has become of all that erupted, and how many cells are dry land.
-pub data Tally { lava: Int = 0, rock: Int = 0, ash: Int = 0, land: Int = 0 }
+// What has become of all that erupted, how many cells are dry land, and how many of those have at
+// least `ashy_depth` of loose ash on top.
+pub data Tally { lava: Int = 0, rock: Int = 0, ash: Int = 0, land: Int = 0, ashy_land: Int = 0 }
+
+const ashy_depth = 30 * centimeter
 
 pub fn Terrain.tally(self) -> Tally {
   claim result.lava + result.rock + result.ash == @erupted
   claim result.lava == @columns.sum(here => here.lava)
   claim result.rock == @columns.sum(here => here.rock + here.roof)
   claim result.land == @columns.count(here => top_of(here) >= 0)
+  claim result.ashy_land
+    == @columns.count(here => top_of(here) >= 0 and here.loose_ash >= 30 * centimeter)
 
   var tally = Tally {}
   for cell, here in @columns {
@@ -102,7 +107,9 @@ pub fn Terrain.tally(self) -> Tally {
     tally.lava += here.lava
     tally.rock += here.all_rock()
     tally.ash += here.all_ash()
-    if not here.is_underwater() { tally.land += 1 }
+    if here.is_underwater() { continue }
+    tally.land += 1
+    if here.loose_ash >= ashy_depth { tally.ashy_land += 1 }
   }
 
   tally
