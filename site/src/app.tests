@@ -1,4 +1,4 @@
-import test_tabs { BrowserTab, TestColor, css, open_blank_tab, open_tab, wait }
+import test_tabs { BoundingBox, BrowserTab, TestColor, css, open_blank_tab, open_tab, wait }
 
 with test_tabs
 
@@ -485,4 +485,48 @@ test "the heat view shows lava that has crusted over, and the cross-section foll
   tab.point_at(css("#sea"), 350.0, 200.0)
   watch(tab, 1s)
   expect not is_water(tab.color_at(css("#section"), left, low))
+}
+
+const longest_hint = "Rock gives way slowly. Hold to erupt again, or hurry the years."
+
+fn panels(tab: BrowserTab) -> List<BoundingBox> {
+  tab.bounding_boxes(css("header, .controls, figure, .corner"))
+}
+
+fn is_within(box: BoundingBox, width: F64, height: F64) -> Bool {
+  box.x >= 0.0 and box.y >= 0.0 and box.x + box.width <= width and box.y + box.height <= height
+}
+
+// What's wrong with the layout in a window of this size.
+fn faults_at(tab: BrowserTab, size: (Int, Int)) -> List<Text> {
+  tab.resize(size.0, size.1)
+  (width, height) = (F64(size.0), F64(size.1))
+  center = BoundingBox { x: width / 4.0, y: height / 4.0, width: width / 2.0, height: height / 2.0 }
+  hint = tab.bounding_box(css(".hint"))
+  [
+    ("the hint is cut off", not is_within(hint, width, height)),
+    ("text spills out", tab.overflows_horizontally(css(".hint, header, .corner .caption"))),
+    ("the hint is in the center", hint.overlaps(center)),
+    ("the hint is on a panel", panels(tab).any(panel => hint.overlaps(panel))),
+    ("the chart's caption breaks", tab.bounding_box(css(".corner .caption")).height > 25.0),
+  ]
+    .filter(((_, is_so)) => is_so)
+    .map(((fault, _)) => "{size.0} by {size.1}: {fault}")
+}
+
+test "the longest hint keeps clear of the island and the panels, on a phone or a desk" {
+  set_time_limit(20m)
+  tab = open_sea()
+  tab.click("Hurry the years")
+  press(tab, 300.0, 200.0)
+  wait(8s)
+  tab.pointer_up()
+  wait(8s)
+  expect tab.texts(css(".hint")) == [longest_hint]
+  sizes = [(844, 390), (667, 375), (900, 560), (375, 667), (360, 360), (1280, 720)]
+  expect sizes.flat_map(size => faults_at(tab, size)) == []
+
+  tab.resize(844, 390)
+  expect tab.texts(css(".corner small")) == ["2 centuries"]
+  expect not tab.overflows_horizontally(css(".corner small"))
 }
