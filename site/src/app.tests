@@ -1,4 +1,6 @@
-import test_tabs { BoundingBox, BrowserTab, TestColor, css, open_blank_tab, open_tab, wait }
+import test_tabs {
+  BoundingBox, BrowserTab, TestColor, becomes_true, css, open_blank_tab, open_tab, wait,
+}
 
 with test_tabs
 
@@ -529,4 +531,43 @@ test "the longest hint keeps clear of the island and the panels, on a phone or a
   tab.resize(844, 390)
   expect tab.texts(css(".corner small")) == ["2 centuries"]
   expect not tab.overflows_horizontally(css(".corner small"))
+}
+
+// Both sides of each width and height at which the styles change, and some between.
+const widths = [360, 420, 560, 561, 640, 720, 800, 801, 1000, 1001, 1200, 1201, 1920]
+const heights = [360, 480, 481, 1000]
+
+fn expect_hint_fits(tab: BrowserTab, opening: Str) {
+  expect becomes_true(20s, () => tab.has_text(css(".hint"), opening))
+  var faults = List<Text>()
+  for width in widths {
+    for height in heights {
+      faults += faults_at(tab, (width, height))
+
+      // Making room for the hint mustn't push one panel onto another.
+      boxes = panels(tab)
+      if width <= 1201 and boxes.any(box => boxes.count(other => box.overlaps(other)) > 1) {
+        faults.push("{width} by {height}: panels overlap")
+      }
+    }
+  }
+
+  expect faults == []
+  tab.resize(600, 400)
+}
+
+test "every hint fits in a window of any shape, from 360 by 360 up" {
+  set_time_limit(40m)
+  tab = open_sea()
+  tab.click("Hurry the years")
+  expect_hint_fits(tab, "Press and hold")
+  tab.focus(css("#sea"))
+  tab.key_down("space")
+  expect_hint_fits(tab, "Water shatters")
+  expect_hint_fits(tab, "Drag to draw")
+  wait(4s)
+  tab.key_up("space")
+  expect_hint_fits(tab, "The waves take")
+  expect_hint_fits(tab, "Rock gives way")
+  expect_hint_fits(tab, "The sea has it all")
 }
