@@ -2,6 +2,22 @@
 @palette { color: #f08a3c; gray: cool }
 
 :root { --font-heading: "Iowan Old Style", Palatino, Georgia, serif; --edge: clamp(0.6rem, 1.8vw, 1.5rem); --chart-width: clamp(8rem, 19vw, 19rem); --glass: #041526c0; }
+
+/* The cross-section and the chart stand on the floor. A narrow window's hint goes between them, where it has at least 14.5rem, and a narrower one's goes beneath. */
+:root { --floor: var(--edge); --slice-width: min(max(31vw, 16rem), 100vw - var(--chart-width) - 4 * var(--edge) - 14.5rem); }
+
+@media (min-width: 801px) {
+  :root { --chart-width: clamp(11rem, 19vw, 19rem); }
+}
+
+@media (max-width: 560px) {
+  :root { --floor: calc(var(--edge) + 3.3rem); --slice-width: min(16rem, 100vw - var(--chart-width) - 3 * var(--edge)); }
+}
+
+@media (max-width: 560px) and (max-height: 480px) {
+  :root { --chart-width: 6.6rem; }
+}
+
 html, body { height: 100%; overflow: hidden; color: #f4f7f8; background: #05294a; }
 
 /* A long press feeds the vent, so it mustn't select text or scroll the page. */

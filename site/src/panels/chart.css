@@ -11,7 +11,9 @@ line { stroke: #6b5b4424; }
 .year { text-anchor: middle; dominant-baseline: middle; font-weight: 700; paint-order: stroke; stroke: #e4e9dc; stroke-width: 0.25em; }
 .scale { fill: #6b5b44; font-size: 0.8em; font-style: italic; }
 
-.corner { position: fixed; right: var(--edge); bottom: var(--edge); display: grid; gap: 0.25rem; width: var(--chart-width); padding: 0.45rem 0.45rem 0.25rem; border-radius: 4px; box-shadow: 0 4px 18px #0008; font-size: 0.85rem; cursor: zoom-in; }
+.corner { position: fixed; right: var(--edge); bottom: var(--floor); display: grid; gap: 0.25rem; width: var(--chart-width); padding: 0.45rem 0.45rem 0.25rem; border-radius: 4px; box-shadow: 0 4px 18px #0008; font-size: 0.85rem; cursor: zoom-in; }
+.corner .caption { min-width: 0; white-space: nowrap; }
+.corner small { overflow: hidden; text-overflow: ellipsis; }
 .corner .year { font-size: 1.4em; }
 .corner .scale { display: none; }
 
@@ -22,10 +24,19 @@ line { stroke: #6b5b4424; }
 .centuries [aria-pressed="true"] { background: #e3c78e80; }
 .centuries p { margin: 0.5rem; font-style: italic; }
 
+@media (max-width: 1200px) {
+  .corner .caption { font-size: 0.78rem; }
+  .corner small { font-size: 0.7rem; }
+}
+
 @media (max-width: 800px) {
   .corner small { display: none; }
 }
 
 @media (max-width: 560px) {
   .atlas { grid-template: auto 12rem / 1fr; }
+}
+
+@media (max-width: 560px) and (max-height: 480px) {
+  .corner .caption { font-size: 0.7rem; }
 }

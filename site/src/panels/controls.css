@@ -3,12 +3,18 @@ button { width: 2.6rem; height: 2.6rem; border: 1px solid #fff3; border-radius: 
 button:hover { border-color: #fff9; }
 button[aria-pressed="true"] { color: #2a1200; background: #ffa352; }
 
-.hint { position: fixed; top: var(--edge); left: 50%; translate: -50%; width: max-content; max-width: 94vw; margin: 0; padding: 0.4rem 1.1rem; border-radius: 1.2rem; background: var(--glass); font: italic 1.05rem/1.4 var(--font-heading); text-align: center; pointer-events: none; }
+/* The hint is centered in the room between two panels, and wraps to fit it. The ledger and the buttons each need less than 18rem. */
+.hint { position: fixed; top: var(--edge); inset-inline: calc(var(--edge) + 18rem); width: fit-content; margin: 0 auto; padding: 0.4rem 1.1rem; border-radius: 1.2rem; background: var(--glass); font: italic 1.05rem/1.4 var(--font-heading); text-align: center; text-wrap: balance; pointer-events: none; }
 
 @media (max-width: 1000px) {
-  .hint { top: auto; bottom: calc(var(--chart-width) * 0.75 + var(--edge) + 2.4rem); font-size: 0.9rem; }
+  .hint { inset: auto calc(var(--chart-width) + 2 * var(--edge)) var(--edge) calc(var(--slice-width) + 2 * var(--edge)); padding: 0.35rem 0.8rem; font-size: 0.9rem; line-height: 1.25; }
 }
 
 @media (max-width: 560px) {
   .controls { flex-direction: column; }
+  .hint { inset-inline: var(--edge); }
+}
+
+@media (max-width: 560px) and (max-height: 480px) {
+  button { width: 2.25rem; height: 2.25rem; }
 }

@@ -15,3 +15,10 @@ dt::before { content: ""; display: inline-block; width: 7px; height: 7px; margin
 @media (max-width: 560px) {
   h1 { font-size: 1.25rem; }
 }
+
+@media (max-width: 560px) and (max-height: 480px) {
+  h1 { font-size: 1.05rem; }
+  .date { margin: 0.2rem 0 0.3rem; font-size: 0.8rem; }
+  .shares, dl { width: 9.5rem; }
+  dl { margin-top: 0.3rem; font-size: 0.7rem; line-height: 1.3; }
+}
