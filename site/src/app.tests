@@ -405,6 +405,18 @@ test "the years can be hurried, and emptying the sea clears its chart" {
   expect tab.is_visible("The first survey is in the year 100.")
 }
 
+test "a hurried page that's left to erupt by itself charts an unhurried world's ten coasts" {
+  set_time_limit(40m)
+  tab = open_page()
+  tab.click("Hurry the years")
+  expect becomes_true(3m, () => year(tab) >= 1000)
+
+  // These are the areas in world.tests, under today's.
+  tab.click("Open the chart")
+  areas = tab.texts(css(".centuries small"))[1..].reversed().map(text => hectares(text))
+  expect areas == [14.1, 11.6, 9.6, 15.1, 21.7, 18.6, 16.5, 14.6, 13.0, 11.7]
+}
+
 test "emptying the sea asks first, even if the island is younger than a century" {
   set_time_limit(10m)
   tab = open_sea()
