@@ -67,6 +67,9 @@ pub fn World.tick(edit self, input: Input) {
 // Follows a tick when the years are hurried. It stops short if the machine runs out of time, which
 // just leaves those ticks for later.
 pub fn World.hurry(edit self, input: Input, has_time: fn() -> Bool) {
+  claim never uses Island.tick except [World.tick_early]
+  claim never uses Vent.tick except [World.tick_early]
+  claim before World.tick_early(_, given) { identical(given, input) }
   claim @island.terrain.erupted == old @island.terrain.erupted
   claim @island.coasts.starts_with(old @island.coasts)
   claim identical(self, World { ..old self, island: @island, vent: @vent })
