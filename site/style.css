@@ -6,8 +6,9 @@
 /* The cross-section and the chart stand on the floor. A narrow window's hint goes between them, where it has at least 14.5rem, and a narrower one's goes beneath. */
 :root { --floor: var(--edge); --slice-width: min(max(31vw, 16rem), 100vw - var(--chart-width) - 4 * var(--edge) - 14.5rem); }
 
+/* In a short window they shrink, to stay clear of the ledger and the buttons. */
 @media (min-width: 801px) {
-  :root { --chart-width: clamp(11rem, 19vw, 19rem); }
+  :root { --chart-width: clamp(11rem, min(19vw, 100vh - 11.5rem), 19rem); }
 }
 
 @media (max-width: 560px) {

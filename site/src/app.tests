@@ -1,5 +1,5 @@
 import test_tabs {
-  BoundingBox, BrowserTab, TestColor, becomes_true, css, open_blank_tab, open_tab, wait,
+  BoundingBox, BrowserTab, TestColor, becomes_true, css, open_blank_tab, open_tab, role, wait,
 }
 
 with test_tabs
@@ -501,6 +501,67 @@ test "the heat view shows lava that has crusted over, and the cross-section foll
   expect not is_water(tab.color_at(css("#section"), left, low))
 }
 
+const paused_hint = "The years are paused. Hold to erupt, or turn off Pause."
+
+// A button's tooltip has the same words as the button.
+fn button(name: Str) -> Text { role(:button, name) }
+
+fn is_on(tab: BrowserTab, name: Str) -> Bool {
+  tab.attribute(button(name), "aria-pressed") == "true"
+}
+
+test "pausing stops an eruption and the hurried years, but not the views of them" {
+  set_time_limit(10m)
+  tab = open_page()
+  tab.click("Hurry the years")
+  wait(9s)
+  tab.click(button("Pause"))
+  watch(tab, 300ms)
+  paused = (year(tab), ledger(tab))
+  expect tab.texts(css(".hint")) == [paused_hint]
+
+  tab.click("See the heat")
+  watch(tab, 0s)
+  expect not colors_around(tab, 150, 200, 4).any(is_shallows)
+  box = tab.bounding_box(css("#section"))
+  (left, low) = (box.width * 0.2, box.height * 0.72)
+  expect is_water(tab.color_at(css("#section"), left, low))
+  tab.point_at(css("#sea"), 350.0, 200.0)
+  watch(tab, 1s)
+  expect not is_water(tab.color_at(css("#section"), left, low))
+  expect (year(tab), ledger(tab)) == paused
+
+  tab.click(button("Pause"))
+  expect is_erupting(tab) and is_on(tab, "Hurry the years")
+  tab.click(button("Pause"))
+  tab.click("Empty the sea")
+  tab.click("Empty it")
+  expect not is_on(tab, "Pause")
+}
+
+test "pausing ends every press, and only a new one ends the pause" {
+  set_time_limit(10m)
+  tab = open_sea()
+  tab.focus(css("#sea"))
+  tab.key_down("space")
+  wait(3s)
+  tab.click(button("Pause"))
+  tab.key_repeat("space")
+  tab.key_up("space")
+  wait(1s)
+  expect is_on(tab, "Pause") and erupted(tab) == 213_840
+
+  press(tab, 300.0, 200.0)
+  wait(1s)
+
+  // This click leaves the focus on the sea, as one does in Safari.
+  tab.fire_event(button("Pause"), "click")
+  tab.point_at(css("#sea"), 320.0, 200.0)
+  expect is_on(tab, "Pause")
+  tab.fire_event(button("Pause"), "click")
+  expect not is_erupting(tab) and erupted(tab) == 285_120
+}
+
 const longest_hint = "Rock gives way slowly. Hold to erupt again, or hurry the years."
 
 fn panels(tab: BrowserTab) -> List<BoundingBox> {
@@ -556,10 +617,14 @@ fn expect_hint_fits(tab: BrowserTab, opening: Str) {
     for height in heights {
       faults += faults_at(tab, (width, height))
 
-      // Making room for the hint mustn't push one panel onto another.
+      // Making room for the hint mustn't push one panel onto another, or a button out of reach.
       boxes = panels(tab)
-      if width <= 1201 and boxes.any(box => boxes.count(other => box.overlaps(other)) > 1) {
+      if boxes.any(box => boxes.count(other => box.overlaps(other)) > 1) {
         faults.push("{width} by {height}: panels overlap")
+      }
+
+      if not boxes.all(box => is_within(box, F64(width), F64(height))) {
+        faults.push("{width} by {height}: a panel is cut off")
       }
     }
   }
@@ -582,4 +647,6 @@ test "every hint fits in a window of any shape, from 360 by 360 up" {
   expect_hint_fits(tab, "The waves take")
   expect_hint_fits(tab, "Rock gives way")
   expect_hint_fits(tab, "The sea has it all")
+  tab.click(button("Pause"))
+  expect_hint_fits(tab, "The years are paused")
 }

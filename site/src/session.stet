@@ -33,6 +33,7 @@ pub var shows_heat = false
 // The volcano erupts by itself until the viewer takes over.
 var is_restless = true
 pub var is_hurried = false
+pub var is_paused = false
 var hand = Hand()
 pub live input = Input { ..@hand.input(), is_restless: @is_restless }
 
@@ -78,13 +79,18 @@ pub fn toggle_restless() { @is_restless = not @is_restless }
 pub fn toggle_heat() { @shows_heat = not @shows_heat }
 pub fn toggle_hurry() { @is_hurried = not @is_hurried }
 
+pub fn toggle_pause() {
+  @is_paused = not @is_paused
+  if @is_paused { @hand.release_all() }
+}
+
 pub fn press(holder: Holder) {
   @hand.press(holder)
-  @is_restless = false
+  (@is_restless, @is_paused) = (false, false)
 }
 
 pub fn empty_the_sea() {
-  (@hand, @aim, @is_restless, @is_hurried) = (Hand(), none, false, false)
+  (@hand, @aim, @is_restless, @is_hurried, @is_paused) = (Hand(), none, false, false, false)
   @seas_emptied += 1
 }
 
@@ -143,9 +149,7 @@ fn animate(edit world: World, canvas: HTMLCanvasElement) {
     unspent = min(unspent + seconds, most_ticks_per_frame * tick_seconds)
     deadline = Clock.monotonic() + time_to_hurry
     while unspent >= tick_seconds {
-      world.tick(@input)
-      @hand.mark_seen()
-      if @is_hurried { world.hurry(@input, () => Clock.monotonic() < deadline) }
+      if @is_paused { world.idle(@hand.pointer) } else { advance(edit world, deadline) }
       unspent -= tick_seconds
     }
 
@@ -158,6 +162,12 @@ fn animate(edit world: World, canvas: HTMLCanvasElement) {
     survey.follow(world.island, F32(seconds))
     draw(world, survey, canvas)
   }
+}
+
+fn advance(edit world: World, deadline: MonotonicTime) {
+  world.tick(@input)
+  @hand.mark_seen()
+  if @is_hurried { world.hurry(@input, () => Clock.monotonic() < deadline) }
 }
 
 fn draw(world: World, survey: Survey, canvas: HTMLCanvasElement) {

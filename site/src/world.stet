@@ -14,6 +14,7 @@ import ./picture/section { Section }
 import ./picture/sight
 import ./picture/survey { Survey, map_size }
 import ./picture/thermal
+import ./rules/grid { Cell }
 import ./rules/island { Island }
 import ./vent { Input, Vent, went_to_the_press }
 
@@ -54,11 +55,24 @@ pub fn World.tick(edit self, input: Input) {
   claim every Island.tick(_, fed_at) returned _ { fed_at == @vent.erupting_cell() }
   claim @island.coasts.starts_with(old @island.coasts)
 
-  @time += tick_seconds
   @vent.tick(input)
   erupting = @vent.erupting_cell()
-  @gloom = saturate(@gloom + F32(tick_seconds) / (if erupting is none { -8 } else { 7 }))
   @island.tick(erupting)
+  @move_scenery(erupting, input)
+}
+
+// Takes a tick's place while the years are paused.
+pub fn World.idle(edit self, pointer: Vec2?) {
+  claim never panics
+  claim terminates
+  claim identical(@island, old @island) and identical(@vent, old @vent)
+
+  @move_scenery(none, Input { pointer })
+}
+
+fn World.move_scenery(edit self, erupting: Cell?, input: Input) {
+  @time += tick_seconds
+  @gloom = saturate(@gloom + F32(tick_seconds) / (if erupting is none { -8 } else { 7 }))
   @plume.tick(@island, erupting, F32(tick_seconds))
   @flock.tick(@island, erupting is not none, F32(tick_seconds))
   @section.tick(@island.terrain, @place_of_interest(input), F32(tick_seconds))

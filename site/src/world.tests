@@ -129,3 +129,16 @@ test "hurrying quarters the rest between eruptions, and shows the whole of each"
     expect ticks_until(edit hurried, false, true) == ticks_until(edit plain, false, false)
   }
 }
+
+test "pauses during an eruption and after it don't change an island's history" {
+  var world = young_world(), plain = copy world
+  for ticks in 0..120 {
+    input = if ticks < 30 { feeding } else { Input {} }
+    for _ in 0..ticks % 3 { world.idle(map_size / 2) }
+    world.tick(input)
+    plain.tick(input)
+  }
+
+  is_same = world.island == plain.island and world.vent == plain.vent
+  expect is_same and world.time > plain.time
+}

@@ -16,5 +16,6 @@ button[aria-pressed="true"] { color: #2a1200; background: #ffa352; }
 }
 
 @media (max-width: 560px) and (max-height: 480px) {
+  .controls { display: grid; grid: repeat(3, auto) / auto-flow; }
   button { width: 2.25rem; height: 2.25rem; }
 }

@@ -27,6 +27,12 @@ pub view Controls() {
       is_on={session.is_hurried}
       on.toggle={session.toggle_hurry()}
     />
+    <Toggle
+      label="Pause"
+      icon={icons.pause}
+      is_on={session.is_paused}
+      on.toggle={session.toggle_pause()}
+    />
     <button
       class="icon"
       aria-label="Empty the sea"
@@ -36,11 +42,16 @@ pub view Controls() {
       <Icon name={icons.rotate_ccw}/>
     </button>
   </div>
-  <p class="hint">{hint(session.input, session.tally)}</p>
+  if session.is_paused {
+    <p class="hint">"The years are paused. Hold to erupt, or turn off Pause."</p>
+  } else {
+    <p class="hint">{hint(session.input, session.tally)}</p>
+  }
   <tooltips.Tooltips/>
   <dialog.ConfirmDialog/>
 }
 
+// A Space that's still down from feeding the vent repeats here, and mustn't count as a click.
 view Toggle(label: Str, icon: icons.Drawing, is_on: Bool, on.toggle) {
   <button
     class="icon"
@@ -48,6 +59,7 @@ view Toggle(label: Str, icon: icons.Drawing, is_on: Bool, on.toggle) {
     data-tip={label}
     aria-pressed={is_on}
     on.click={on.toggle()}
+    on.keydown.space={if event.repeat { event.prevent_default() }}
   >
     <Icon name={icon}/>
   </button>
