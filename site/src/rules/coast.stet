@@ -94,6 +94,33 @@ spec fn is_at_sea_level(columns: [Column], side: Side, point: Point) -> Bool {
     and point.y == side.cell / width * points_per_cell + points_per_cell / 2 + south
 }
 
+// All that can be checked of a coast whose land has gone: each shore is a loop of short steps on
+// the map, and there's no more shore than its cells have sides.
+pub fn Coast.is_plausible(self) -> Bool {
+  0 <= @land <= grid.cell_count
+    and @shores.all(shore => is_loop(shore))
+    and @shores.sum(shore => i128(shore.size)) <= 4 * @land
+}
+
+fn is_loop(shore: [Point]) -> Bool {
+  if shore.size < 4 { return false }
+  var previous = shore[shore.size - 1]
+  for point in shore {
+    if not (point.is_on_the_map() and previous.is_on_the_map()) { return false }
+    if max((point.x - previous.x).abs(), (point.y - previous.y).abs()) > points_per_cell {
+      return false
+    }
+
+    previous = point
+  }
+
+  true
+}
+
+fn Point.is_on_the_map(self) -> Bool {
+  0 <= @x < width * points_per_cell and 0 <= @y < grid.height * points_per_cell
+}
+
 // ## Finding it
 
 pub fn chart(terrain: Terrain, year: Int) -> Coast {

@@ -35,3 +35,22 @@ test "each side between land and water is walked once" (picks: List<(Near, Near)
     chart(with_land(places), 0).shores.flat_map(shore => shore.map(point => (point.x, point.y)))
   expect walked.sorted() == expected.sorted()
 }
+
+table Ground | height: Int {
+  deep       | -900_000
+  shallow    | -1
+  low        | 0
+  high       | 900_000
+}
+
+type Corner = List<Ground> where it.size <= 25
+
+test "every charted coast is plausible, so that no real island is refused" (corner: Corner) {
+  (left, top) = each((1, 1), (width - 6, grid.height - 6))
+  terrain = Terrain(cell => {
+    (x, y) = (grid.x_of(cell) - left, grid.y_of(cell) - top)
+    if 0 <= x < 5 and y >= 0 and corner.get(y * 5 + x) is some(ground) { ground.height } else { -9 }
+  })
+
+  expect chart(terrain, 100).is_plausible()
+}

@@ -202,3 +202,38 @@ pub fn Column.grind(edit self, most: Amount) {
   @loose_ash += worn
   if @rock == 0 { @loose_ash += replace(edit @buried_ash, 0) }
 }
+
+// ## Saving
+
+// What lies on the seabed, as it's saved. It may have come from anywhere.
+pub data Layers {
+  buried_ash: Amount,
+  rock: Amount,
+  lava: Amount,
+  roof: Amount,
+  loose_ash: Amount,
+  heat: Amount,
+}
+
+pub fn Column.saved(self) -> Layers {
+  Layers {
+    buried_ash: @buried_ash,
+    rock: @rock,
+    lava: @lava,
+    roof: @roof,
+    loose_ash: @loose_ash,
+    heat: @heat,
+  }
+}
+
+// It's none if no column could have these layers.
+pub fn Column.restore(seabed: Seabed, layers: Layers) -> Column? {
+  claim if result is some(here) { here.seabed == seabed and here.saved() == layers }
+  claim every here: Column { if here.saved() == layers { result is not none } }
+
+  Layers { buried_ash, rock, lava, roof, loose_ash, heat } = layers
+  if i128(buried_ash) + rock + lava + roof + loose_ash > most_material { return none }
+  if heat < lava * setting_heat or heat > lava * fresh_heat { return none }
+  if lava == 0 and roof > 0 { return none }
+  Column { seabed, buried_ash, rock, lava, roof, loose_ash, heat }
+}

@@ -1,7 +1,7 @@
 // The island through time: its vent, its calendar, and the order in which the rules take turns.
 import ./ash
 import ./coast { Coast }
-import ./column { Column, centimeter, most_material, top_of }
+import ./column { Amount, Column, Layers, centimeter, most_material, top_of }
 import ./grid { Cell, width }
 import ./lava { Flows, Splash }
 import ./seabed
@@ -269,4 +269,74 @@ fn Island.pass_year(edit self) {
   for cell, here in @terrain.columns {
     @ages[cell] = if here.is_underwater() or here.lava > 0 { 0 } else { @ages[cell] + 1 }
   }
+}
+
+// ## Saving
+
+// All that an island's future depends on, apart from its chart. The seabed is always the same, and
+// each year works out its own swell.
+pub data SavedIsland {
+  layers: List<Layers>,
+  erupted: Amount,
+  molten: List<Cell>,
+  turn: u32,
+  ages: List<Size>,
+  year: Size,
+  days: Size,
+  ticks: u32,
+  quiet_ticks: Size,
+  blasts: u32,
+}
+
+pub fn Island.saved(self) -> SavedIsland {
+  SavedIsland {
+    layers: @terrain.columns.map(here => here.saved()),
+    erupted: @terrain.erupted,
+    molten: @flows.molten,
+    turn: @flows.turn,
+    ages: @ages,
+    year: @year,
+    days: @days,
+    ticks: @ticks,
+    quiet_ticks: @quiet_ticks,
+    blasts: @blasts,
+  }
+}
+
+// It's none if they break a rule. Whatever it returns has to meet the claims of Island, Terrain and
+// Column, as any other island does, and those are all that a tick's proofs rely on.
+pub fn Island.restore(saved: SavedIsland, take coasts: List<Coast>) -> Island? {
+  SavedIsland { layers, erupted, molten, turn, ages, year, days, ticks, quiet_ticks, blasts } =
+    saved
+  if erupted % lava_per_tick != 0 or days >= days_per_year { return none }
+  if not has_a_real_year_left(year, erupted) or coasts.size != year / 100 { return none }
+  for k, charted in coasts {
+    if charted.year != (k + 1) * 100 or not charted.is_plausible() { return none }
+  }
+
+  terrain = try Terrain(seabed.height_at).with_layers(layers, erupted)
+  flows = try Flows.restore(molten, turn, terrain)
+  if ages.size != grid.cell_count { return none }
+  for cell, age in ages {
+    if age > year or (age > 0 and terrain.columns[cell].lava > 0) { return none }
+  }
+
+  Island {
+    swell: swell.over(terrain),
+    terrain,
+    ages,
+    year,
+    coasts,
+    flows,
+    days,
+    ticks,
+    quiet_ticks,
+    blasts,
+  }
+}
+
+// A file that began just short of a limit could otherwise stop the world with an error.
+fn has_a_real_year_left(year: Size, erupted: Amount) -> Bool {
+  year < last_year - ticks_in_a_real_year * hurried_speed
+    and erupted <= most_material - (ticks_in_a_real_year + 1) * lava_per_tick
 }

@@ -158,6 +158,7 @@ fn expect_true_coast(columns: [Column], charted: Coast) {
   }
 
   expect charted.land == land and charted.shores.sum(shore => shore.size) == sides
+  expect charted.is_plausible()
 }
 
 fn checked_tick(edit island: Island, vent: Cell?) {
@@ -258,4 +259,116 @@ test "the rules hold through any series of vents" (history: History) {
   }
 
   expect island.terrain.tally().lava == 0
+}
+
+// ## Saving
+
+// Lava is running over its plants and into the sea, and it has one coast.
+fn busy_island() -> Island {
+  var island = green_island()
+  run(edit island, 3, grid.shifted(grid.middle, 8, 0))
+  island
+}
+
+test "a restored island goes on just as the one that was saved" {
+  set_time_limit(2m)
+  var island = busy_island(), restored = copy island
+  for ticks in 0..900 {
+    if ticks % 97 == 0 {
+      restored = Island.restore(restored.saved(), restored.coasts) else panic("it was refused")
+    }
+
+    vent: Cell? = if ticks < 120 { grid.middle } else { none }
+    island.tick(vent)
+    restored.tick(vent)
+  }
+
+  is_same = restored == island
+  expect is_same and island.coasts.size == 2
+}
+
+type Forgery =
+  | extra_rock
+  | missing_ash
+  | part_of_a_tick
+  | too_hot
+  | too_cold
+  | warm_rock
+  | roof_over_nothing
+  | overflowing_layers
+  | nearly_the_most_material
+  | missing_column
+  | unlisted_lava
+  | lava_listed_twice
+  | rock_listed_as_lava
+  | lava_on_the_rim
+  | plants_on_lava
+  | plants_before_time
+  | missing_age
+  | long_year
+  | missing_century
+  | extra_century
+  | misdated_century
+  | negative_area
+  | shore_without_land
+  | empty_shore
+  | broken_shore
+  | shore_off_the_map
+
+// Each breaks one rule, and keeps the others.
+fn forge(edit saved: SavedIsland, edit coasts: List<Coast>, forgery: Forgery) {
+  hot = saved.molten[0]
+  cold = saved.layers.find_where(here => here.lava == 0 and here.loose_ash > centimeter)
+    else panic("there's no ash")
+  match forgery {
+    :extra_rock => saved.layers[cold].rock += centimeter
+    :missing_ash => saved.layers[cold].loose_ash -= 1
+    :part_of_a_tick => {
+      saved.layers[cold].rock += centimeter
+      saved.erupted += centimeter
+    }
+    :too_hot => saved.layers[hot].heat = saved.layers[hot].lava * 100 + 1
+    :too_cold => saved.layers[hot].heat = saved.layers[hot].lava * 20 - 1
+    :warm_rock => saved.layers[cold].heat = 1
+    :roof_over_nothing => saved.layers[cold].roof = replace(edit saved.layers[cold].loose_ash, 0)
+    :overflowing_layers => saved.layers[hot].lava = Int.max_value()
+    :nearly_the_most_material => {
+      added = (most_material - saved.erupted) / lava_per_tick * lava_per_tick - lava_per_tick
+      saved.layers[cold].rock += added
+      saved.erupted += added
+    }
+    :missing_column => saved.layers.truncate(grid.cell_count - 1)
+    :unlisted_lava => saved.molten.remove(0)
+    :lava_listed_twice => saved.molten.push(hot)
+    :rock_listed_as_lava => saved.molten.push(cold)
+    :lava_on_the_rim => {
+      saved.layers.swap(0, hot)
+      saved.molten[0] = 0
+    }
+    :plants_on_lava => saved.ages[hot] = 1
+    :plants_before_time => saved.ages[cold] = saved.year + 1
+    :missing_age => saved.ages.truncate(grid.cell_count - 1)
+    :long_year => saved.days = 365
+    :missing_century => coasts.clear()
+    :extra_century => coasts.push(Coast { year: 200, land: 0, shores: [] })
+    :misdated_century => coasts[0].year = 200
+    :negative_area => coasts[0] = Coast { year: 100, land: -1, shores: [] }
+    :shore_without_land => coasts[0].land = 0
+    :empty_shore => coasts[0].shores.push([])
+    :broken_shore => coasts[0].shores[0][1].x += 30
+    :shore_off_the_map => for edit point in coasts[0].shores[0] { point.y += 1200 }
+  }
+}
+
+test "a saved island that breaks any one rule is refused" {
+  set_time_limit(2m)
+  island = busy_island()
+  expect Island.restore(island.saved(), island.coasts) is not none
+  accepted = Forgery.all.filter(forgery => {
+    var saved = island.saved(), coasts = copy island.coasts
+    forge(edit saved, edit coasts, forgery)
+    Island.restore(saved, coasts) is not none
+  })
+
+  expect accepted == []
 }

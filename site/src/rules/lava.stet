@@ -29,7 +29,7 @@ const edge_loss = 5000
 pub type Flows {
   pub readonly molten: List<Cell> = [],
   pub readonly covered: List<Cell> = [],
-  turn: u32 = 0,
+  pub readonly turn: u32 = 0,
 }
 
 pub fn Flows.new() -> Flows { Flows {} }
@@ -40,6 +40,24 @@ pub spec fn lists_the_lava(molten: [Cell], columns: [Column]) -> Bool {
     and molten.all_distinct(cell => cell)
     and (every cell in molten { columns[cell].lava > 0 and not grid.is_on_rim(cell) })
     and (every cell: Cell { columns[cell].lava == 0 or molten.has(cell) })
+}
+
+// The list's order is the order in which lava flows, so it can't be worked out from the terrain.
+pub fn Flows.restore(molten: [Cell], turn: u32, terrain: Terrain) -> Flows? {
+  claim (result is not none) == lists_the_lava(molten, terrain.columns)
+  claim if result is some(flows) { flows.molten == molten and flows.turn == turn }
+
+  var is_listed = List.filled(grid.cell_count, false)
+  for cell in molten {
+    if is_listed[cell] or grid.is_on_rim(cell) { return none }
+    is_listed[cell] = true
+  }
+
+  for cell, here in terrain.columns {
+    if is_listed[cell] != (here.lava > 0) { return none }
+  }
+
+  Flows { molten, turn }
 }
 
 // Lava that has just met the water, and the ash that it became.

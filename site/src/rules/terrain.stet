@@ -1,7 +1,7 @@
 // All the columns of the map. Other modules decide what should move, but they can only move it
 // through these methods, so none of them can create or lose material.
 import shading { noise, random, vec2 }
-import ./column { Amount, Column, Melt, Seabed, centimeter, material_in, most_material, top_of }
+import ./column { Amount, Column, Layers, Melt, Seabed, centimeter, material_in, most_material, top_of }
 import ./grid { Cell }
 
 pub type Toughness = Int where 40 <= it <= 160
@@ -51,6 +51,21 @@ pub fn Terrain.new(seabed_at: fn(Cell) -> Seabed) -> Terrain {
 fn toughness_at(cell: Cell) -> Toughness {
   at = vec2(F32(grid.x_of(cell)), F32(grid.y_of(cell)))
   (40 + noise(at / 8) * 45 + noise(at / 3) * 50 + random(cell) * 25).to_int_clamped(40, 160)
+}
+
+// The same seabed under other layers. It's none unless they're sound, and add up to `erupted`.
+pub fn Terrain.with_layers(self, layers: [Layers], erupted: Amount) -> Terrain? {
+  if layers.size != grid.cell_count or erupted > most_material { return none }
+  var columns = List<Column>(), total = 0
+  for cell in 0..grid.cell_count {
+    here = try Column.restore(@columns[cell].seabed, layers[cell])
+    total += here.material()
+    if total > erupted { return none }
+    columns.push(here)
+  }
+
+  if total < erupted { return none }
+  Terrain { columns, toughness: @toughness, erupted }
 }
 
 // The jet keeps a roof from forming over the vent.
