@@ -1,4 +1,5 @@
 // Where and when lava comes up. The viewer decides, unless the volcano has been left to itself.
+import bytes { Bytes }
 import shading { Vec2, random, vec2 }
 import ./picture/survey { cell_at, map_size }
 import ./rules/grid { Cell }
@@ -35,6 +36,8 @@ pub type Vent {
   eruptions: u32 = 0,
   was_restless: Bool = false,
 }
+
+pub Vent is Bytes
 
 pub fn Vent.new() -> Vent { Vent {} }
 

@@ -31,7 +31,7 @@ pub fn camera(aspect: F32) -> Camera2d {
 
 pub type World {
   pub readonly island: Island = Island(),
-  vent: Vent = Vent(),
+  pub readonly vent: Vent = Vent(),
   plume: Plume = Plume(),
   flock: Flock = Flock(),
   section: Section = Section(map_size / 2),
@@ -40,6 +40,13 @@ pub type World {
 }
 
 pub fn World.new() -> World { World {} }
+
+// The scenery isn't saved, so it starts afresh.
+pub fn World.of(take island: Island, vent: Vent) -> World {
+  claim identical(result.island, island) and identical(result.vent, vent)
+
+  World { island, vent, section: Section(vent.at) }
+}
 
 pub fn World.tick(edit self, input: Input) {
   require @island.is_within_limits()
