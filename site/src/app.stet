@@ -8,8 +8,9 @@ import ./panels/ledger { Ledger }
 import ./panels/slice { Slice }
 import ./session
 
-// There's no undo, so the sea is never emptied without a yes.
+// There's no undo, so the sea is never emptied without a yes, and nor does a file replace it.
 claim before session.empty_the_sea() { dialog.confirm returned true }
+claim before session.open_island(_) { last dialog.confirm returned true }
 
 view Page() {
   // The browser's menu may swallow a release. It can open over a panel, and its event's id needn't

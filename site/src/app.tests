@@ -33,7 +33,7 @@ fn watch(tab: BrowserTab, time: Duration) {
   tab.set_gpu_drawing(false)
 }
 
-fn press(tab: BrowserTab, x: F64, y: F64) {
+pub fn press(tab: BrowserTab, x: F64, y: F64) {
   tab.point_at(css("#sea"), x, y)
   tab.pointer_down()
 }
@@ -63,14 +63,14 @@ fn core_sample(tab: BrowserTab) -> List<TestColor> {
 }
 
 // The cubic meters of lava, rock and ash, and of all that has erupted.
-fn ledger(tab: BrowserTab) -> List<Int> {
+pub fn ledger(tab: BrowserTab) -> List<Int> {
   tab.texts(css(".ledger dd"))
     .filter_map(text => text.replace(",", "").strip_suffix(" m³")?.to_int())
 }
 
-fn erupted(tab: BrowserTab) -> Int { ledger(tab)[3] }
+pub fn erupted(tab: BrowserTab) -> Int { ledger(tab)[3] }
 
-fn year(tab: BrowserTab) -> Int {
+pub fn year(tab: BrowserTab) -> Int {
   tab.texts(css(".date b"))[0].strip_prefix("Year ")?.to_int() else panic("that isn't a year")
 }
 
@@ -329,7 +329,7 @@ test "the keys can do all that the pointer does to the sea, with the same result
   expect by_keys.0 != "" and by_keys.1.has(true) and by_keys.1.has(false)
 }
 
-fn hectares(text: Str) -> F64 {
+pub fn hectares(text: Str) -> F64 {
   text.strip_suffix(" hectares")?.to_float() else panic("that isn't an area")
 }
 
@@ -501,12 +501,12 @@ test "the heat view shows lava that has crusted over, and the cross-section foll
   expect not is_water(tab.color_at(css("#section"), left, low))
 }
 
-const paused_hint = "The years are paused. Hold to erupt, or turn off Pause."
+pub const paused_hint = "The years are paused. Hold to erupt, or turn off Pause."
 
 // A button's tooltip has the same words as the button.
-fn button(name: Str) -> Text { role(:button, name) }
+pub fn button(name: Str) -> Text { role(:button, name) }
 
-fn is_on(tab: BrowserTab, name: Str) -> Bool {
+pub fn is_on(tab: BrowserTab, name: Str) -> Bool {
   tab.attribute(button(name), "aria-pressed") == "true"
 }
 
@@ -568,7 +568,7 @@ fn panels(tab: BrowserTab) -> List<BoundingBox> {
   tab.bounding_boxes(css("header, .controls, figure, .corner"))
 }
 
-fn is_within(box: BoundingBox, width: F64, height: F64) -> Bool {
+pub fn is_within(box: BoundingBox, width: F64, height: F64) -> Bool {
   box.x >= 0.0 and box.y >= 0.0 and box.x + box.width <= width and box.y + box.height <= height
 }
 

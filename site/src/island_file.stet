@@ -9,7 +9,7 @@ import ./rules/island { Island, SavedIsland }
 import ./vent { Input, Vent }
 
 // The last byte is the format's version.
-pub const signature: [u8] = "ISLAND\u{1}".bytes
+const signature: [u8] = "ISLAND\u{1}".bytes
 const checksum_size = 4
 
 type Entry = coast(Coast) | present(Present)
@@ -43,7 +43,7 @@ fn Writer.add_new_coasts(edit self, island: Island) {
   @centuries = island.coasts.size
 }
 
-pub fn Writer.write(edit self, island: Island, vent: Vent, input: Input) -> List<u8> {
+fn Writer.write(edit self, island: Island, vent: Vent, input: Input) -> List<u8> {
   @add_new_coasts(island)
   tap: Tap? = if input.is_new_press { Tap { at: input.pointer } } else { none }
   present = Present { island: island.saved(), vent, tap, is_restless: input.is_restless }
@@ -52,8 +52,13 @@ pub fn Writer.write(edit self, island: Island, vent: Vent, input: Input) -> List
   concat([@start, end])
 }
 
+pub fn Writer.write_file(edit self, island: Island, vent: Vent, input: Input) -> File {
+  name = "island-year-{island.year}.island"
+  Files.from_bytes(name, "application/octet-stream", @write(island, vent, input))
+}
+
 // It's none for anything but a whole file, of this version, whose world keeps the rules.
-pub fn read(file: [u8]) -> Snapshot? {
+fn read(file: [u8]) -> Snapshot? {
   if not file.starts_with(signature) { return none }
   body = file[..file.size - checksum_size]
   if file.le32(body.size) != crc.crc32(0, body) { return none }
@@ -67,6 +72,13 @@ pub fn read(file: [u8]) -> Snapshot? {
   }
 
   none
+}
+
+// Only the start of a file is read unless it's an island's, since someone may choose a long video.
+pub fn read_file(file: File) -> Snapshot? {
+  start = try await Files.read_bytes(Files.slice(file, 0, signature.size))
+  if start != signature { return none }
+  read(try await Files.read_bytes(file))
 }
 
 fn restore(present: Present, take coasts: List<Coast>) -> Snapshot? {

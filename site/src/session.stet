@@ -4,6 +4,7 @@ import gpu
 import graphics
 import shading { Vec2, vec2 }
 import ./hand { Hand, Holder }
+import ./island_file { Snapshot, Writer }
 import ./picture/survey { Survey, center_of, map_size }
 import ./rules/coast { Coast }
 import ./rules/grid
@@ -39,7 +40,11 @@ pub live input = Input { ..@hand.input(), is_restless: @is_restless }
 
 // Where the arrow keys are pointing, unless a real pointer has moved since.
 var aim: Vec2? = none
-var seas_emptied = 0
+
+// `play` has the world, and these are how it's asked for another, or for a file of this one.
+var worlds_replaced = 0
+var opened: Snapshot? = none
+var is_download_wanted = false
 
 // The world changes too often to be a var, so the panels read these copies of its figures.
 pub var tally = Tally {}
@@ -91,8 +96,16 @@ pub fn press(holder: Holder) {
 
 pub fn empty_the_sea() {
   (@hand, @aim, @is_restless, @is_hurried, @is_paused) = (Hand(), none, false, false, false)
-  @seas_emptied += 1
+  @opened = none
+  @worlds_replaced += 1
 }
+
+pub fn open_island(take snapshot: Snapshot) {
+  @opened = snapshot
+  @worlds_replaced += 1
+}
+
+pub fn save_to_a_file() { @is_download_wanted = true }
 
 fn place_of(event: PointerEvent) -> Vec2 {
   size = vec2(F32(max(event.width, 1.0)), F32(max(event.height, 1.0)))
@@ -120,28 +133,65 @@ task find_gpu {
 // The world is kept on the CPU, so it just waits while there's no GPU.
 task play {
   run while @sea_canvas is some(canvas)
-  restart on @seas_emptied
+  restart on @worlds_replaced
 
+  var world = if @opened.take() is some(snapshot) { resume(snapshot) } else { new_world() }
+  var writer = Writer(world.island)
+
+  // The last world's chart may have been just as long.
+  @coasts = world.island.coasts
+  report(world.island)
+  loop {
+    _ = await next_frame(world, edit writer)
+    if @has_gpu == true { await animate(edit world, edit writer, canvas) }
+  }
+}
+
+fn new_world() -> World {
   var world = World()
   if @input.is_restless {
     for _ in 0..head_start_ticks { world.tick(@input) }
   }
 
+  world
+}
+
+fn resume(take snapshot: Snapshot) -> World {
+  Snapshot { island: saved, vent, input: next } = take snapshot
+  (@hand, @aim, @is_restless) = (Hand.after(next), none, next.is_restless)
+  (@is_hurried, @is_paused) = (false, true)
+  World.of(saved, vent)
+}
+
+// Writes any file that's asked for while it waits. That's between ticks, so it's one whole moment.
+fn next_frame(world: World, edit writer: Writer) -> F64 {
   loop {
-    _ = await Window.next_frame()
-    if @has_gpu == true { await animate(edit world, canvas) }
+    if @is_download_wanted {
+      Files.download(writer.write_file(world.island, world.vent, @input))
+      @is_download_wanted = false
+    }
+
+    frame = await race(
+      () => some(await Window.next_frame()),
+      () => {
+        await until @is_download_wanted
+        none
+      },
+    )
+
+    if frame is some(now) { return now }
   }
 }
 
 // Returns once the survey's GPU has gone. A hidden tab has no frames, so by the next one there may
 // be another GPU in its place.
-fn animate(edit world: World, canvas: HTMLCanvasElement) {
+fn animate(edit world: World, edit writer: Writer, canvas: HTMLCanvasElement) {
   lost_before = @gpus_lost
   var survey = Survey(world.island)
   var unspent = tick_seconds / 4.0, unreported = seconds_between_reports
-  var last_frame = await Window.next_frame()
+  var last_frame = await next_frame(world, edit writer)
   loop {
-    now = await Window.next_frame()
+    now = await next_frame(world, edit writer)
     if @gpus_lost != lost_before { return }
     seconds = (now - last_frame) / 1000.0
     last_frame = now

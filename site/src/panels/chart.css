@@ -24,6 +24,10 @@ line { stroke: #6b5b4424; }
 .centuries [aria-pressed="true"] { background: #e3c78e80; }
 .centuries p { margin: 0.5rem; font-style: italic; }
 
+.files { display: flex; flex-wrap: wrap; align-items: center; gap: 0.25rem 0.5rem; }
+.files button { color: inherit; background: #e3c78e; }
+.files p { margin: 0; color: #9c2a12; font-style: italic; }
+
 @media (max-width: 1200px) {
   .corner .caption { font-size: 0.78rem; }
   .corner small { font-size: 0.7rem; }

@@ -1,6 +1,8 @@
 // The chart of each century's coast. It's small in a corner, and opens out when it's clicked.
 import icons { Icon }
+import uploads
 import widgets/dialog
+import ../island_file
 import ../rules/coast { Coast, points_per_cell }
 import ../rules/grid
 import ../session
@@ -31,9 +33,41 @@ pub view Chart() {
           <Icon name={icons.x}/>
         </button>
       </div>
+      <FileButtons on.open={@is_open = false}/>
       <Atlas/>
     </dialog.Dialog>
   }
+}
+
+view FileButtons(on.open) {
+  var is_refused = false
+
+  action open(file: File) {
+    restart if running
+
+    @is_refused = false
+    snapshot = await island_file.read_file(file) else {
+      @is_refused = true
+      return
+    }
+
+    detail =
+      "It's in the year {snapshot.island.year}. The present island and its chart will be lost."
+    if await dialog.confirm("Open this island?", detail: detail, accept: "Open it") {
+      session.open_island(snapshot)
+      on.open()
+    }
+  }
+
+  <div class="files">
+    <button class="small" on.click={session.save_to_a_file()}>"Save to a file"</button>
+    <uploads.FileButton class="small" multiple={false} on.files={for file in value { open(file) }}>
+      "Open a file"
+    </uploads.FileButton>
+    if @is_refused {
+      <p role="alert">"That file isn't an island that this page can open."</p>
+    }
+  </div>
 }
 
 // The chart as it stood in any century, beside a list to choose one from.

@@ -229,7 +229,9 @@ pub fn Column.saved(self) -> Layers {
 // It's none if no column could have these layers.
 pub fn Column.restore(seabed: Seabed, layers: Layers) -> Column? {
   claim if result is some(here) { here.seabed == seabed and here.saved() == layers }
-  claim every here: Column { if here.saved() == layers { result is not none } }
+  claim every here: Column {
+    if here.saved() == layers { result is not none }
+  }
 
   Layers { buried_ash, rock, lava, roof, loose_ash, heat } = layers
   if i128(buried_ash) + rock + lava + roof + loose_ash > most_material { return none }

@@ -1,7 +1,9 @@
 // All the columns of the map. Other modules decide what should move, but they can only move it
 // through these methods, so none of them can create or lose material.
 import shading { noise, random, vec2 }
-import ./column { Amount, Column, Layers, Melt, Seabed, centimeter, material_in, most_material, top_of }
+import ./column {
+  Amount, Column, Layers, Melt, Seabed, centimeter, material_in, most_material, top_of,
+}
 import ./grid { Cell }
 
 pub type Toughness = Int where 40 <= it <= 160
