@@ -5,6 +5,7 @@ import graphics
 import shading { Vec2, vec2 }
 import ./hand { Hand, Holder }
 import ./island_file { Snapshot, Writer }
+import ./keeper
 import ./picture/survey { Survey, center_of, map_size }
 import ./rules/coast { Coast }
 import ./rules/grid
@@ -18,6 +19,9 @@ const most_ticks_per_frame = 6.25
 
 // Nor does it hurry any further into a frame than this, so a press isn't kept waiting.
 const time_to_hurry = 20ms
+
+// With the time that it takes to store one, the kept copy is never five seconds behind.
+const time_between_copies = 4s
 
 const seconds_between_reports = 0.25
 const cells_per_key = 2
@@ -45,6 +49,7 @@ var aim: Vec2? = none
 var worlds_replaced = 0
 var opened: Snapshot? = none
 var is_download_wanted = false
+var is_copy_wanted = false
 
 // The world changes too often to be a var, so the panels read these copies of its figures.
 pub var tally = Tally {}
@@ -80,13 +85,20 @@ pub fn stop_pointing() {
 pub fn release(holder: Holder) { @hand.release(holder) }
 pub fn release_mice_and_pens() { @hand.release_mice_and_pens() }
 pub fn release_all() { @hand.release_all() }
-pub fn toggle_restless() { @is_restless = not @is_restless }
 pub fn toggle_heat() { @shows_heat = not @shows_heat }
 pub fn toggle_hurry() { @is_hurried = not @is_hurried }
 
+pub fn toggle_restless() {
+  @is_restless = not @is_restless
+  if @is_paused { @is_copy_wanted = true }
+}
+
 pub fn toggle_pause() {
   @is_paused = not @is_paused
-  if @is_paused { @hand.release_all() }
+  if @is_paused {
+    @hand.release_all()
+    @is_copy_wanted = true
+  }
 }
 
 pub fn press(holder: Holder) {
@@ -124,19 +136,36 @@ task find_gpu {
       await gpu.lost()
       @has_gpu = none
       @gpus_lost += 1
+      if not @is_paused { @is_copy_wanted = true }
     }
 
     await sleep(2s)
   }
 }
 
-// The world is kept on the CPU, so it just waits while there's no GPU.
+// A hidden tab has no frames, so its world stands still.
+task ask_for_copies {
+  run while @has_gpu == true and not @is_paused
+
+  loop {
+    while not Window.is_visible() { await Window.wait_for(["visibilitychange"]) }
+    await race(
+      () => await sleep(time_between_copies),
+      () => await Window.wait_for(["visibilitychange"]),
+    )
+    @is_copy_wanted = true
+  }
+}
+
+// The world lives on the CPU, so it just waits while there's no GPU.
 task play {
   run while @sea_canvas is some(canvas)
   restart on @worlds_replaced
 
-  var world = if @opened.take() is some(snapshot) { resume(snapshot) } else { new_world() }
+  saved = if @worlds_replaced == 0 { await keeper.load() } else { @opened.take() }
+  var world = if take saved is some(snapshot) { resume(snapshot) } else { new_world() }
   var writer = Writer(world.island)
+  if @worlds_replaced > 0 { @is_copy_wanted = true }
 
   // The last world's chart may have been just as long.
   @coasts = world.island.coasts
@@ -171,10 +200,16 @@ fn next_frame(world: World, edit writer: Writer) -> F64 {
       @is_download_wanted = false
     }
 
+    if @is_copy_wanted {
+      keeper.keep(writer.write_file(world.island, world.vent, @input))
+      @is_copy_wanted = false
+      if @is_paused { report(world.island) }
+    }
+
     frame = await race(
       () => some(await Window.next_frame()),
       () => {
-        await until @is_download_wanted
+        await until @is_download_wanted or @is_copy_wanted
         none
       },
     )

@@ -18,6 +18,13 @@ fn visit(browser: Str = "tab") -> BrowserTab {
   tab
 }
 
+fn reload(tab: BrowserTab) {
+  tab.reload()
+  wait(300ms)
+}
+
+fn kept(tab: BrowserTab) -> List<u8>? { tab.stored_file("island")?.body }
+
 fn empty(tab: BrowserTab) {
   tab.click(button("Empty the sea"))
   tab.click("Empty it")
@@ -113,6 +120,8 @@ test "a file carries an island to another browser, and replaces the one there on
   is_same = save(away).body == file.body
   expect is_same
 
+  reload(away)
+  expect shown(away) == saved
   toggle(away, "Pause")
   toggle(away, "Hurry the years")
   run_to(away, 400)
@@ -126,14 +135,15 @@ test "a bad file is refused with no question asked, and changes nothing" {
   tab = visit()
   toggle(tab, "Pause")
   wait(300ms)
-  before = shown(tab)
+  (before, copy_before) = (shown(tab), kept(tab))
   for k, bad in [List<u8>(), picture] + spoiled_files(built(20, 250)) {
     tab.click("Open the chart")
     expect not tab.is_visible(refusal)
     choose(tab, "bad-{k}.island", bad)
     expect tab.is_visible(refusal) and not tab.is_visible("Open this island?")
     tab.click("Close")
-    expect shown(tab) == before
+    is_untouched = kept(tab) == copy_before
+    expect shown(tab) == before and is_untouched and copy_before is not none
   }
 }
 
@@ -154,4 +164,127 @@ test "the chart's buttons and its refusal are in view in a window of any shape" 
       expect boxes.all(box => boxes.count(other => box.overlaps(other)) == 1)
     }
   }
+}
+
+// ## Keeping
+
+test "a paused island is the same a minute later and after a reload, and goes on to the same coasts" {
+  set_time_limit(20m)
+  tab = visit()
+  build(tab, 8s)
+  run_to(tab, 40)
+  toggle(tab, "Pause")
+  paused = shown(tab)
+  expect paused.1[0] > 0
+  tab.set_frame_rate(1)
+  wait(1m)
+  expect shown(tab) == paused
+
+  tab.set_frame_rate(10)
+  reload(tab)
+  expect shown(tab) == paused and tab.texts(css(".hint")) == [paused_hint]
+  expect is_on(tab, "Pause") and not is_on(tab, "Erupt by itself")
+
+  toggle(tab, "Pause")
+  toggle(tab, "Hurry the years")
+  run_to(tab, 400)
+  expect charted(tab) == ["3.2 hectares", "9,300 m²", "1,900 m²", "100 m²"]
+}
+
+// Reloads a page that's running, and returns how many years it lost.
+fn years_lost(tab: BrowserTab) -> Int {
+  before = year(tab)
+  reload(tab)
+  expect is_on(tab, "Pause") and is_on(tab, "Erupt by itself") and not is_on(tab, "Hurry the years")
+  lost = before - year(tab)
+  toggle(tab, "Pause")
+  toggle(tab, "Hurry the years")
+  lost
+}
+
+test "a page that erupts by itself has the same ten coasts, though it's reloaded without a pause" {
+  set_time_limit(40m)
+  tab = visit()
+  run_to(tab, 12)
+
+  // Five seconds are 5 years of an eruption, or 148 hurried ones.
+  expect years_lost(tab) <= 5
+  run_to(tab, 250)
+  expect years_lost(tab) <= 148
+  run_to(tab, 1000)
+  areas = charted(tab).map(text => hectares(text))
+  expect areas == [14.1, 11.6, 9.6, 15.1, 21.7, 18.6, 16.5, 14.6, 13.0, 11.7]
+}
+
+test "a running world is kept within every five seconds, and when its tab is hidden" {
+  set_time_limit(10m)
+  tab = visit()
+  for _ in 0..3 {
+    before = kept(tab)
+    expect becomes_true(5s, () => kept(tab) != before)
+  }
+
+  // The press is still down, and counts as let go.
+  app.press(tab, 300.0, 200.0)
+  wait(1s)
+  total = erupted(tab)
+  tab.hide()
+  wait(100ms)
+  hidden = kept(tab) else panic("nothing was kept")
+  other = visit(browser: "other")
+  open_file(other, hidden)
+  expect total <= erupted(other) <= total + 18 * 1188
+  as_kept = erupted(other)
+  toggle(other, "Pause")
+  wait(1s)
+  expect erupted(other) == as_kept
+}
+
+test "a press that a pause ended stays ended after a reload, and a tap still counts" {
+  set_time_limit(10m)
+  tab = visit()
+  empty(tab)
+  wait(300ms)
+  tab.focus(css("#sea"))
+  tab.key_down("space")
+  wait(3s)
+  toggle(tab, "Pause")
+  wait(300ms)
+  reload(tab)
+  tab.key_up("space")
+  toggle(tab, "Pause")
+  wait(1s)
+  expect erupted(tab) == 213_840
+
+  toggle(tab, "Pause")
+  app.press(tab, 300.0, 200.0)
+  wait(1s)
+  tab.pointer_up()
+  wait(500ms)
+  expect erupted(tab) == 285_120 and not is_on(tab, "Pause")
+
+  // No tick comes between this tap and the pause.
+  tab.press_in(css("#sea"), "space")
+  toggle(tab, "Pause")
+  wait(300ms)
+  reload(tab)
+  expect erupted(tab) == 285_120
+  toggle(tab, "Pause")
+  wait(1s)
+  expect erupted(tab) == 285_120 + 15 * 1188
+}
+
+test "emptying the sea empties what's kept, and a choice that's made while paused is kept" {
+  set_time_limit(10m)
+  tab = visit()
+  open_file(tab, file_of(built(8, 110), Input {}))
+  toggle(tab, "Erupt by itself")
+  wait(100ms)
+  reload(tab)
+  expect is_on(tab, "Erupt by itself") and charted(tab).size == 1
+
+  empty(tab)
+  wait(1s)
+  reload(tab)
+  expect erupted(tab) == 0 and charted(tab) == [] and not is_on(tab, "Erupt by itself")
 }
