@@ -610,7 +610,7 @@ test "the longest hint keeps clear of the island and the panels, on a phone or a
 const widths = [360, 420, 560, 561, 640, 720, 800, 801, 1000, 1001, 1200, 1201, 1920]
 const heights = [360, 480, 481, 1000]
 
-fn expect_hint_fits(tab: BrowserTab, opening: Str) {
+pub fn expect_hint_fits(tab: BrowserTab, opening: Str) {
   expect becomes_true(20s, () => tab.has_text(css(".hint"), opening))
   var faults = List<Text>()
   for width in widths {

@@ -165,7 +165,10 @@ task play {
   saved = if @worlds_replaced == 0 { await keeper.load() } else { @opened.take() }
   var world = if take saved is some(snapshot) { resume(snapshot) } else { new_world() }
   var writer = Writer(world.island)
-  if @worlds_replaced > 0 { @is_copy_wanted = true }
+  if @worlds_replaced > 0 {
+    keeper.give_up_the_old_island()
+    @is_copy_wanted = true
+  }
 
   // The last world's chart may have been just as long.
   @coasts = world.island.coasts

@@ -5,6 +5,8 @@ import ./island_file { built, file_of, spoiled_files }
 
 with test_tabs
 
+const not_kept = "This island isn't being kept. Save it to a file from the chart."
+const unreadable = "The kept island couldn't be read."
 const refusal = "That file isn't an island that this page can open."
 
 fn visit(browser: Str = "tab") -> BrowserTab {
@@ -287,4 +289,68 @@ test "emptying the sea empties what's kept, and a choice that's made while pause
   wait(1s)
   reload(tab)
   expect erupted(tab) == 0 and charted(tab) == [] and not is_on(tab, "Erupt by itself")
+}
+
+// ## When keeping fails
+
+test "a kept copy that would be refused as a file gives a first visit, and says so for ten seconds" {
+  set_time_limit(20m)
+  tab = visit()
+  first_visit = shown(tab)
+  for spoiled in spoiled_files(built(20, 250)) {
+    toggle(tab, "Pause")
+    wait(100ms)
+    tab.store_file("island", spoiled)
+    reload(tab)
+    expect tab.texts(css(".hint")) == [unreadable] and shown(tab) == first_visit
+    expect is_on(tab, "Erupt by itself") and not is_on(tab, "Pause")
+  }
+
+  toggle(tab, "Pause")
+  app.expect_hint_fits(tab, unreadable)
+  wait(9500ms)
+  expect tab.is_visible(unreadable)
+  wait(500ms)
+  expect tab.texts(css(".hint")) == [paused_hint]
+}
+
+// Returns what was shown in about the year 150, which is the last that there was room for.
+fn outrun_the_storage(tab: BrowserTab) -> (Int, List<Int>, Text?, List<Text>) {
+  open_file(tab, file_of(built(8, 145), Input {}))
+  toggle(tab, "Pause")
+  run_to(tab, 150)
+  toggle(tab, "Pause")
+  wait(100ms)
+  paused = shown(tab)
+  tab.set_storage_full(true)
+  toggle(tab, "Pause")
+  toggle(tab, "Hurry the years")
+  run_to(tab, 301)
+  expect tab.texts(role(:alert)) == [not_kept]
+  paused
+}
+
+test "with its storage full, the world plays on and can be saved, and the last good copy stays" {
+  set_time_limit(20m)
+  tab = visit()
+  paused = outrun_the_storage(tab)
+  app.expect_hint_fits(tab, not_kept)
+  file = save(tab)
+  reload(tab)
+  expect shown(tab) == paused
+  open_file(tab, file.body)
+  expect year(tab) > 300
+}
+
+test "once storage is freed the notice goes, and the later world is kept, even if it's paused" {
+  set_time_limit(20m)
+  tab = visit()
+  _ = outrun_the_storage(tab)
+  toggle(tab, "Pause")
+  wait(3s)
+  later = shown(tab)
+  tab.set_storage_full(false)
+  expect becomes_true(10s, () => not tab.is_visible(not_kept))
+  reload(tab)
+  expect shown(tab) == later
 }

@@ -1,7 +1,8 @@
-// The buttons, and a line that says what to try next.
+// The buttons, and a line that says what to try next, unless there's trouble keeping the island.
 import icons { Icon }
 import widgets/dialog
 import widgets/tooltips
+import ../keeper
 import ../rules/column { meter }
 import ../rules/terrain { Tally }
 import ../session
@@ -42,7 +43,9 @@ pub view Controls() {
       <Icon name={icons.rotate_ccw}/>
     </button>
   </div>
-  if session.is_paused {
+  if keeper.notice is some(notice) {
+    <p class="hint trouble" role="alert">{notice}</p>
+  } else if session.is_paused {
     <p class="hint">"The years are paused. Hold to erupt, or turn off Pause."</p>
   } else {
     <p class="hint">{hint(session.input, session.tally)}</p>
