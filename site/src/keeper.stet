@@ -1,7 +1,9 @@
 // The copy of the world that the browser keeps. It's one file, which is replaced whole or not at all.
+import browser
 import ./island_file { Snapshot }
 
 const world_key = "island"
+const rank_key = "newest-tab"
 const time_between_tries = 2s
 const time_to_say_unreadable = 10s
 
@@ -12,9 +14,13 @@ var has_failed = false
 // Storage that was refused as the page opened may have an island in it, which nobody has seen.
 var may_hide_an_island = false
 
-pub live notice: Str? = if say_unreadable.running {
+// Each tab ranks above all that were opened before it, and only the highest does the keeping.
+var rank = new_rank()
+var is_outranked = false
+
+pub live notice: Str? = if say_unreadable.running and not @is_outranked {
   "The kept island couldn't be read."
-} else if @has_failed {
+} else if @has_failed or @is_outranked {
   "This island isn't being kept. Save it to a file from the chart."
 } else {
   none
@@ -65,5 +71,37 @@ fn store(file: File) -> Bool {
     @may_hide_an_island = false
   }
 
-  await Storage.set_file(world_key, file)
+  is_the_newest_tab() and await Storage.set_file(world_key, file)
+}
+
+// ## Which tab does the keeping
+
+fn highest_rank() -> Size {
+  Size.of(Storage.get(:local, rank_key)?.to_int() else 0) else 0
+}
+
+// The clock orders the tabs that found no room for their ranks, and the dice those that open at once.
+fn new_rank() -> Int { max(Clock.now().ms() * 1000 + Random.below(1000), highest_rank() + 1) }
+
+// It also tells the older tabs, and is false if it can't.
+fn is_the_newest_tab() -> Bool {
+  highest = highest_rank()
+  if highest > @rank { @is_outranked = true }
+  not @is_outranked and (highest == @rank or Storage.set(:local, rank_key, "{@rank}"))
+}
+
+// A message gets through when storage is full, and a stored rank reaches a tab that was frozen.
+task watch_for_newer_tabs {
+  run while not @is_outranked
+
+  tabs = BroadcastChannel(rank_key)
+  tabs.on_message(event => {
+    if event.data?.as_text()?.to_int() is some(other) and other > @rank { @is_outranked = true }
+  })
+
+  tabs.post_message("{@rank}")
+  loop {
+    _ = is_the_newest_tab()
+    await sleep(time_between_tries)
+  }
 }

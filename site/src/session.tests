@@ -354,3 +354,67 @@ test "once storage is freed the notice goes, and the later world is kept, even i
   reload(tab)
   expect shown(tab) == later
 }
+
+test "only the tab that was opened last does the keeping, until an older one is reloaded" {
+  set_time_limit(20m)
+  first = visit()
+  toggle(first, "Pause")
+  paused = shown(first)
+  first.hide()
+  second = visit()
+  expect shown(second) == paused and is_on(second, "Pause")
+
+  first.show()
+  expect becomes_true(5s, () => first.is_visible(not_kept))
+  expect not second.is_visible(not_kept)
+  before = kept(second)
+  empty(first)
+  wait(5s)
+  open_file(first, file_of(built(1, 0), Input {}))
+  reload(second)
+  expect shown(second) == paused
+
+  // It doesn't take over when the newer tab goes, or storage is cleared.
+  second.close()
+  first.store(:local, "newest-tab", none)
+  toggle(first, "Pause")
+  wait(5s)
+  is_untouched = kept(first) == before
+  expect is_untouched and first.is_visible(not_kept)
+
+  reload(first)
+  empty(first)
+  wait(1s)
+  reload(first)
+  expect erupted(first) == 0 and not first.is_visible(not_kept)
+}
+
+test "of tabs that all run at once, the newest is kept, even if it opened with no room to say so" {
+  set_time_limit(20m)
+  first = visit()
+  second = visit()
+  empty(second)
+  wait(300ms)
+  second.set_storage_full(true)
+  third = visit()
+  third.set_storage_full(true)
+  before = kept(third)
+
+  // Whatever the others do from now on, it mustn't be kept.
+  second.press_in(css("#sea"), "space")
+  wait(300ms)
+  for tab in [first, second, third] { tab.set_storage_full(false) }
+  toggle(second, "Pause")
+  wait(5s)
+  is_untouched = kept(third) == before
+  expect is_untouched and first.is_visible(not_kept) and second.is_visible(not_kept)
+
+  app.press(third, 300.0, 200.0)
+  wait(1s)
+  third.pointer_up()
+  toggle(third, "Pause")
+  wait(100ms)
+  newest = shown(third)
+  reload(first)
+  expect shown(first) == newest
+}
