@@ -2,6 +2,7 @@
 import browser
 import shading { vec2 }
 import widgets/dialog
+import ./keeper
 import ./panels/chart { Chart }
 import ./panels/controls { Controls }
 import ./panels/ledger { Ledger }
@@ -10,7 +11,10 @@ import ./session
 
 // There's no undo, so the sea is never emptied without a yes, and nor does a file replace it.
 claim before session.empty_the_sea() { dialog.confirm returned true }
-claim before session.open_island(_) { last dialog.confirm returned true }
+claim before session.open_island(_) { dialog.confirm returned true }
+
+// Nothing goes around the keeper's check that this is the newest tab.
+claim never uses Storage.set_file except [keeper.store]
 
 view Page() {
   // The browser's menu may swallow a release. It can open over a panel, and its event's id needn't

@@ -59,12 +59,17 @@ pub fn Writer.write_file(edit self, island: Island, vent: Vent, input: Input) ->
 
 // It's none for anything but a whole file, of this version, whose world keeps the rules.
 fn read(file: [u8]) -> Snapshot? {
+  claim never panics
+  claim terminates
+
   if not file.starts_with(signature) { return none }
   body = file[..file.size - checksum_size]
   if file.le32(body.size) != crc.crc32(0, body) { return none }
 
   var coasts = List<Coast>(), at: Int = signature.size
-  while at < body.size {
+
+  // Each entry takes at least a byte.
+  for _ in 0..body.size {
     match take try bytes.try_decode_at<Entry>(body, edit at) {
       :coast(charted) => coasts.push(charted)
       :present(present) => return if at == body.size { restore(present, coasts) } else { none }

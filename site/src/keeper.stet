@@ -1,4 +1,5 @@
-// The copy of the world that the browser keeps. It's one file, which is replaced whole or not at all.
+// The copy of the world that the browser keeps. It's one file, which is replaced whole or not at
+// all.
 import browser
 import ./island_file { Snapshot }
 
@@ -65,7 +66,9 @@ task store_copies {
   }
 }
 
-fn store(file: File) -> Bool {
+pub fn store(file: File) -> Bool {
+  claim before Storage.set_file(_, _) { last is_the_newest_tab returned true }
+
   if @may_hide_an_island {
     if await Storage.get_file(world_key) is not :missing { return false }
     @may_hide_an_island = false
@@ -80,8 +83,11 @@ fn highest_rank() -> Size {
   Size.of(Storage.get(:local, rank_key)?.to_int() else 0) else 0
 }
 
-// The clock orders the tabs that found no room for their ranks, and the dice those that open at once.
-fn new_rank() -> Int { max(Clock.now().ms() * 1000 + Random.below(1000), highest_rank() + 1) }
+// The clock orders the tabs that found no room for their ranks, and the dice those that open at
+// once.
+fn new_rank() -> Int {
+  max(Clock.now().ms() * 1000 + Random.below(1000), highest_rank() + 1)
+}
 
 // It also tells the older tabs, and is false if it can't.
 fn is_the_newest_tab() -> Bool {
@@ -92,8 +98,6 @@ fn is_the_newest_tab() -> Bool {
 
 // A message gets through when storage is full, and a stored rank reaches a tab that was frozen.
 task watch_for_newer_tabs {
-  run while not @is_outranked
-
   tabs = BroadcastChannel(rank_key)
   tabs.on_message(event => {
     if event.data?.as_text()?.to_int() is some(other) and other > @rank { @is_outranked = true }

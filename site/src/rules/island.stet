@@ -306,6 +306,16 @@ pub fn Island.saved(self) -> SavedIsland {
 // It's none if they break a rule. Whatever it returns has to meet the claims of Island, Terrain and
 // Column, as any other island does, and those are all that a tick's proofs rely on.
 pub fn Island.restore(saved: SavedIsland, take coasts: List<Coast>) -> Island? {
+  claim never panics
+  claim terminates
+  claim if result is some(island) { island.saved() == saved and island.coasts == coasts }
+
+  // Like a new island, it's at least a year of real time from either limit.
+  claim if result is some(island) {
+    island.year + ticks_in_a_real_year * hurried_speed < last_year
+      and island.terrain.erupted + (ticks_in_a_real_year + 1) * lava_per_tick <= most_material
+  }
+
   SavedIsland { layers, erupted, molten, turn, ages, year, days, ticks, quiet_ticks, blasts } =
     saved
   if erupted % lava_per_tick != 0 or days >= days_per_year { return none }
@@ -339,4 +349,17 @@ pub fn Island.restore(saved: SavedIsland, take coasts: List<Coast>) -> Island? {
 fn has_a_real_year_left(year: Size, erupted: Amount) -> Bool {
   year < last_year - ticks_in_a_real_year * hurried_speed
     and erupted <= most_material - (ticks_in_a_real_year + 1) * lava_per_tick
+}
+
+// Islands that are saved alike can differ only in the seabed, which never changes, and in what a
+// tick works out afresh. A field that's added to an island, and isn't saved, breaks this.
+pub proof fn saving_leaves_nothing_out(a: Island, b: Island) {
+  require a.saved() == b.saved() and a.coasts == b.coasts
+  require a.terrain.toughness == b.terrain.toughness
+  require every cell: Cell {
+    a.terrain.columns[cell].seabed == b.terrain.columns[cell].seabed
+  }
+
+  require a.swell == b.swell and a.splashes == b.splashes and a.flows.covered == b.flows.covered
+  claim a == b
 }

@@ -48,7 +48,11 @@ pub fn Flows.restore(molten: [Cell], turn: u32, terrain: Terrain) -> Flows? {
   claim if result is some(flows) { flows.molten == molten and flows.turn == turn }
 
   var is_listed = List.filled(grid.cell_count, false)
-  for cell in molten {
+  for done, cell in molten {
+    invariant every other: Cell { is_listed[other] == molten[..done].has(other) }
+    invariant molten[..done].all_distinct(other => other)
+    invariant every other in molten[..done] { not grid.is_on_rim(other) }
+
     if is_listed[cell] or grid.is_on_rim(cell) { return none }
     is_listed[cell] = true
   }

@@ -57,9 +57,24 @@ fn toughness_at(cell: Cell) -> Toughness {
 
 // The same seabed under other layers. It's none unless they're sound, and add up to `erupted`.
 pub fn Terrain.with_layers(self, layers: [Layers], erupted: Amount) -> Terrain? {
+  claim if result is some(terrain) {
+    terrain.erupted == erupted
+      and terrain.toughness == @toughness
+      and layers.size == grid.cell_count
+      and every cell: Cell {
+        terrain.columns[cell].seabed == @columns[cell].seabed
+          and terrain.columns[cell].saved() == layers[cell]
+      }
+  }
+
   if layers.size != grid.cell_count or erupted > most_material { return none }
   var columns = List<Column>(), total = 0
   for cell in 0..grid.cell_count {
+    invariant columns.size == cell and total == columns.sum(material_in) and total <= erupted
+    invariant every k in 0..cell {
+      columns[k].seabed == @columns[k].seabed and columns[k].saved() == layers[k]
+    }
+
     here = try Column.restore(@columns[cell].seabed, layers[cell])
     total += here.material()
     if total > erupted { return none }
