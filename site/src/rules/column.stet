@@ -215,6 +215,16 @@ pub data Layers {
   heat: Amount,
 }
 
+pub spec fn depth_of(layers: Layers) -> Int {
+  layers.lava + layers.rock + layers.roof + layers.loose_ash + layers.buried_ash
+}
+
+pub spec fn are_sound(layers: Layers) -> Bool {
+  layers.lava * setting_heat <= layers.heat <= layers.lava * fresh_heat
+    and (layers.lava > 0 or layers.roof == 0)
+    and depth_of(layers) <= most_material
+}
+
 pub fn Column.saved(self) -> Layers {
   Layers {
     buried_ash: @buried_ash,
@@ -229,9 +239,7 @@ pub fn Column.saved(self) -> Layers {
 // It's none if no column could have these layers.
 pub fn Column.restore(seabed: Seabed, layers: Layers) -> Column? {
   claim if result is some(here) { here.seabed == seabed and here.saved() == layers }
-  claim every here: Column {
-    if here.saved() == layers { result is not none }
-  }
+  claim (result is not none) == are_sound(layers)
 
   Layers { buried_ash, rock, lava, roof, loose_ash, heat } = layers
   if i128(buried_ash) + rock + lava + roof + loose_ash > most_material { return none }

@@ -310,6 +310,17 @@ pub fn Island.restore(saved: SavedIsland, take coasts: List<Coast>) -> Island? {
   claim terminates
   claim if result is some(island) { island.saved() == saved and island.coasts == coasts }
 
+  // No island is refused for its layers, its lava, its plants or its calendar.
+  claim every island: Island {
+    if island.saved() == saved
+        and island.coasts == coasts
+        and saved.erupted % lava_per_tick == 0
+        and has_a_real_year_left(saved.year, saved.erupted)
+        and coasts.all(charted => charted.is_plausible()) {
+      result is not none
+    }
+  }
+
   // Like a new island, it's at least a year of real time from either limit.
   claim if result is some(island) {
     island.year + ticks_in_a_real_year * hurried_speed < last_year

@@ -67,10 +67,16 @@ pub fn Terrain.with_layers(self, layers: [Layers], erupted: Amount) -> Terrain? 
       }
   }
 
+  claim (result is not none)
+    == (layers.size == grid.cell_count
+      and layers.all(column.are_sound)
+      and layers.sum(column.depth_of) == erupted <= most_material)
+
   if layers.size != grid.cell_count or erupted > most_material { return none }
   var columns = List<Column>(), total = 0
   for cell in 0..grid.cell_count {
     invariant columns.size == cell and total == columns.sum(material_in) and total <= erupted
+    invariant total == layers[..cell].sum(column.depth_of)
     invariant every k in 0..cell {
       columns[k].seabed == @columns[k].seabed and columns[k].saved() == layers[k]
     }
