@@ -1,5 +1,6 @@
 // A world as the bytes of a file, which is also how the browser keeps it. There's a signature, an
 // entry for each coast, an entry for the present, and a checksum of all that.
+import browser
 import bytes { Bytes }
 import crc
 import shading { Vec2 }
@@ -23,39 +24,45 @@ data Present { island: SavedIsland, vent: Vent, tap: Tap?, is_restless: Bool }
 // One moment of one world. `input` is for its next tick, with every press let go.
 pub data Snapshot { island: Island, vent: Vent, input: Input }
 
-// Writes the files of one world as it goes on. Its chart only grows, and would be far too slow to
-// write afresh each time, so `start` keeps the file up to the last coast.
-pub type Writer { start: List<u8>, checksum: u32, centuries: Size = 0 }
+// ## Writing
 
-pub fn Writer.new(island: Island) -> Writer {
-  var writer = Writer { start: signature, checksum: crc.crc32(0, signature) }
-  writer.add_new_coasts(island)
-  writer
+// Encodes one world as it goes on. Its chart only grows, so each coast is encoded just once.
+type Encoder { checksum: u32 = crc.crc32(0, signature), centuries: Size = 0 }
+
+fn Encoder.new_coasts(edit self, island: Island) -> List<u8> {
+  var entries = List<u8>()
+  for charted in island.coasts[@centuries..] { bytes.encode_to(Entry.coast(charted), edit entries) }
+  (@checksum, @centuries) = (crc.crc32(@checksum, entries), island.coasts.size)
+  entries
 }
 
-fn Writer.add_new_coasts(edit self, island: Island) {
-  for charted in island.coasts[@centuries..] {
-    entry = bytes.encode(Entry.coast(charted))
-    @start.extend(entry)
-    @checksum = crc.crc32(@checksum, entry)
-  }
-
-  @centuries = island.coasts.size
-}
-
-fn Writer.write(edit self, island: Island, vent: Vent, input: Input) -> List<u8> {
-  @add_new_coasts(island)
+// What follows the last coast.
+fn Encoder.ending(self, island: Island, vent: Vent, input: Input) -> List<u8> {
   tap: Tap? = if input.is_new_press { Tap { at: input.pointer } } else { none }
   present = Present { island: island.saved(), vent, tap, is_restless: input.is_restless }
   var end = bytes.encode(Entry.present(present))
   end.put_le32(crc.crc32(@checksum, end))
-  concat([@start, end])
+  end
 }
 
-pub fn Writer.write_file(edit self, island: Island, vent: Vent, input: Input) -> File {
-  name = "island-year-{island.year}.island"
-  Files.from_bytes(name, "application/octet-stream", @write(island, vent, input))
+// `start` is the file up to its last coast. The browser joins blobs without copying them, so a long
+// chart takes no longer to write than a short one.
+pub type Writer { encoder: Encoder, start: Blob }
+
+pub fn Writer.new(island: Island) -> Writer {
+  var encoder = Encoder {}
+  start = Blob([Uint8Array(signature), Uint8Array(encoder.new_coasts(island))])
+  Writer { encoder, start }
 }
+
+pub fn Writer.write(edit self, island: Island, vent: Vent, input: Input) -> File {
+  added = @encoder.new_coasts(island)
+  if not added.is_empty() { @start = Blob([@start, Uint8Array(added)]) }
+  end = Uint8Array(@encoder.ending(island, vent, input))
+  File([@start, end], "island-year-{island.year}.island", type: "application/octet-stream")
+}
+
+// ## Reading
 
 // It's none for anything but a whole file, of this version, whose world keeps the rules.
 fn read(file: [u8]) -> Snapshot? {

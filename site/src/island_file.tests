@@ -7,8 +7,9 @@ import ./world { World }
 const feeding = Input { pointer: map_size / 2, is_pressed: true }
 
 pub fn file_of(world: World, input: Input) -> List<u8> {
-  var writer = Writer(world.island)
-  writer.write(world.island, world.vent, input)
+  var encoder = Encoder {}
+  start = concat([signature, encoder.new_coasts(world.island)])
+  start + encoder.ending(world.island, world.vent, input)
 }
 
 // The middle of an empty sea is fed, and then left until the year.
@@ -42,10 +43,11 @@ test "lava that was saved molten sets in the same year, and leaves the same coas
 test "a volcano that's saved while it erupts by itself, and while it rests, has the same ten coasts" {
   set_time_limit(5m)
   restless = Input { is_restless: true }
-  var world = World(), writer = Writer(world.island)
+  var world = World(), encoder = Encoder {}, start: List<u8> = signature
   for year in [12, 250, 251, 420, 999, 1000] {
     while world.island.year < year { world.tick(restless) }
-    snapshot = opened(writer.write(world.island, world.vent, restless))
+    start += encoder.new_coasts(world.island)
+    snapshot = opened(start + encoder.ending(world.island, world.vent, restless))
     expect snapshot.input == restless and snapshot.island.coasts == world.island.coasts
     world = World.of(snapshot.island, snapshot.vent)
   }

@@ -199,12 +199,12 @@ fn resume(take snapshot: Snapshot) -> World {
 fn next_frame(world: World, edit writer: Writer) -> F64 {
   loop {
     if @is_download_wanted {
-      Files.download(writer.write_file(world.island, world.vent, @input))
+      Files.download(writer.write(world.island, world.vent, @input))
       @is_download_wanted = false
     }
 
     if @is_copy_wanted {
-      keeper.keep(writer.write_file(world.island, world.vent, @input))
+      keeper.keep(writer.write(world.island, world.vent, @input))
       @is_copy_wanted = false
       if @is_paused { report(world.island) }
     }

@@ -1,7 +1,7 @@
 // Page tests of saving, opening and keeping a world. They draw nothing, which is much quicker.
 import test_tabs { BrowserTab, becomes_true, css, open_blank_tab, role, wait }
 import ./app { button, erupted, hectares, is_on, is_within, ledger, paused_hint, year }
-import ./island_file { built, file_of, spoiled_files }
+import ./island_file { aged_file, built, file_of, spoiled_files }
 
 with test_tabs
 
@@ -417,4 +417,19 @@ test "of tabs that all run at once, the newest is kept, even if it opened with n
   newest = shown(third)
   reload(first)
   expect shown(first) == newest
+}
+
+test "a world with 1,000 centuries is opened, kept and saved whole" {
+  set_time_limit(20m)
+  tab = visit()
+  open_file(tab, aged_file(built(20, 100), 1000))
+  toggle(tab, "Pause")
+  toggle(tab, "Hurry the years")
+  run_to(tab, 100_101)
+  toggle(tab, "Pause")
+  wait(100ms)
+  paused = shown(tab)
+  reload(tab)
+  is_same = save(tab).body == kept(tab)
+  expect is_same and shown(tab) == paused and charted(tab).size == 1001
 }
