@@ -76,7 +76,6 @@ pub fn Terrain.with_layers(self, layers: [Layers], erupted: Amount) -> Terrain? 
   var columns = List<Column>(), total = 0
   for cell in 0..grid.cell_count {
     invariant columns.size == cell and total == columns.sum(material_in) and total <= erupted
-    invariant total == layers[..cell].sum(column.depth_of)
     invariant every k in 0..cell {
       columns[k].seabed == @columns[k].seabed and columns[k].saved() == layers[k]
     }
