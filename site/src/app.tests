@@ -1,6 +1,8 @@
 import test_tabs {
   BoundingBox, BrowserTab, TestColor, becomes_true, css, open_blank_tab, open_tab, role, wait,
 }
+import ./island_file { built, file_of }
+import ./vent { Input }
 
 with test_tabs
 
@@ -560,6 +562,18 @@ test "pausing ends every press, and only a new one ends the pause" {
   expect is_on(tab, "Pause")
   tab.fire_event(button("Pause"), "click")
   expect not is_erupting(tab) and erupted(tab) == 285_120
+}
+
+test "an opened island is drawn with its plants" {
+  set_time_limit(10m)
+  tab = open_page()
+  tab.add_file("green.island", "application/octet-stream", file_of(built(20, 250), Input {}))
+  tab.click("Open the chart")
+  tab.type(css("input[type=file]"), "green.island")
+  wait(100ms)
+  tab.click("Open it")
+  watch(tab, 300ms)
+  expect colors_all_over(tab, 300, 200).count(is_green) > 100 and year(tab) == 250
 }
 
 const longest_hint = "Rock gives way slowly. Hold to erupt again, or hurry the years."

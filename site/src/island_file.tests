@@ -155,3 +155,9 @@ test "a file has room for 1,000 centuries" {
   set_time_limit(2m)
   expect opened(aged_file(built(20, 100), 1000)).island.coasts.size == 1000
 }
+
+test "the format is still that of the files that people have saved" {
+  set_time_limit(2m)
+  file = file_of(built(8, 100), Input {})
+  expect file.size == 164_978 and file.le32(file.size - checksum_size) == 1_203_701_571
+}
