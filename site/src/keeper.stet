@@ -28,6 +28,12 @@ pub live notice: Str? = if say_unreadable.running and not @is_outranked {
 }
 
 pub fn load() -> Snapshot? {
+  // The last tab may be replacing the copy just now, so one failure isn't enough to give up on it.
+  if await Storage.get_file(world_key) is :found(first_try) {
+    snapshot = await island_file.read_file(first_try)
+    if snapshot is not none { return snapshot }
+  }
+
   match await Storage.get_file(world_key) {
     :found(file) => {
       snapshot = await island_file.read_file(file)
