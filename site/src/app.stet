@@ -9,9 +9,10 @@ import ./panels/ledger { Ledger }
 import ./panels/slice { Slice }
 import ./session
 
-// There's no undo, so the sea is never emptied without a yes, and nor does a file replace it.
+// None of these can be undone, so each needs a yes.
 claim before session.empty_the_sea() { dialog.confirm returned true }
 claim before session.open_island(_) { dialog.confirm returned true }
+claim before session.take_back_the_eruption() { dialog.confirm returned true }
 
 // Nothing goes around the keeper's check that this is the newest tab.
 claim never uses Storage.set_file except [keeper.store]

@@ -25,17 +25,24 @@ pub type Hand { pub readonly pointer: Vec2? = none, held: List<Press> = [], unse
 pub fn Hand.new() -> Hand { Hand {} }
 
 // Nothing is held, but a new press that was saved is still to be seen.
-pub fn Hand.after(input: Input) -> Hand {
+pub fn Hand.after(input: Input, pointer: Vec2?) -> Hand {
   claim result.held.is_empty() and result.input().is_pressed == input.is_new_press
   claim if input.is_new_press { identical(result.input().pointer, input.pointer) }
 
   Hand {
+    pointer,
     unseen: if input.is_new_press { Press { holder: :keyboard, at: input.pointer } } else { none },
   }
 }
 
 spec fn Hand.is_held_by(self, holder: Holder) -> Bool {
   any press in @held { press.holder == holder }
+}
+
+pub fn Hand.is_empty(self) -> Bool {
+  claim result == not any holder: Holder { @is_held_by(holder) }
+
+  @held.is_empty()
 }
 
 pub fn Hand.input(self) -> Input {

@@ -11,6 +11,7 @@ import ./rules/coast { Coast }
 import ./rules/grid
 import ./rules/island { Island }
 import ./rules/terrain { Tally }
+import ./undo { Undo }
 import ./vent { Input }
 import ./world { World, camera, tick_seconds }
 
@@ -41,6 +42,9 @@ pub var is_hurried = false
 pub var is_paused = false
 var hand = Hand()
 pub live input = Input { ..@hand.input(), is_restless: @is_restless }
+
+var last_eruption = Undo()
+pub live year_to_go_back_to = @last_eruption.year()
 
 // Where the arrow keys are pointing, unless a real pointer has moved since.
 var aim: Vec2? = none
@@ -82,9 +86,15 @@ pub fn stop_pointing() {
   if @aim is none { @hand.stop_pointing() }
 }
 
-pub fn release(holder: Holder) { @hand.release(holder) }
-pub fn release_mice_and_pens() { @hand.release_mice_and_pens() }
-pub fn release_all() { @hand.release_all() }
+pub fn release(holder: Holder) { let_go((edit held) => held.release(holder)) }
+pub fn release_mice_and_pens() { let_go((edit held) => held.release_mice_and_pens()) }
+pub fn release_all() { let_go((edit held) => held.release_all()) }
+
+fn let_go(end_presses: fn(edit Hand)) {
+  end_presses(edit @hand)
+  if @hand.is_empty() { @last_eruption.note_nothing_held(Clock.monotonic()) }
+}
+
 pub fn toggle_heat() { @shows_heat = not @shows_heat }
 pub fn toggle_hurry() { @is_hurried = not @is_hurried }
 
@@ -96,24 +106,35 @@ pub fn toggle_restless() {
 pub fn toggle_pause() {
   @is_paused = not @is_paused
   if @is_paused {
-    @hand.release_all()
+    release_all()
     @is_copy_wanted = true
   }
 }
 
 pub fn press(holder: Holder) {
+  @last_eruption.note_press(@input, Clock.monotonic())
   @hand.press(holder)
   (@is_restless, @is_paused) = (false, false)
 }
 
 pub fn empty_the_sea() {
   (@hand, @aim, @is_restless, @is_hurried, @is_paused) = (Hand(), none, false, false, false)
-  @opened = none
-  @worlds_replaced += 1
+  keeper.give_up_the_old_island()
+  replace_world(none)
 }
 
 pub fn open_island(take snapshot: Snapshot) {
-  @opened = snapshot
+  (@hand, @aim) = (Hand(), none)
+  keeper.give_up_the_old_island()
+  replace_world(snapshot)
+}
+
+pub fn take_back_the_eruption() {
+  if take @last_eruption.take_back() is some(snapshot) { replace_world(snapshot) }
+}
+
+fn replace_world(take snapshot: Snapshot?) {
+  (@opened, @last_eruption) = (snapshot, Undo())
   @worlds_replaced += 1
 }
 
@@ -165,10 +186,7 @@ task play {
   saved = if @worlds_replaced == 0 { await keeper.load() } else { @opened.take() }
   var world = if take saved is some(snapshot) { resume(snapshot) } else { new_world() }
   var writer = Writer(world.island)
-  if @worlds_replaced > 0 {
-    keeper.give_up_the_old_island()
-    @is_copy_wanted = true
-  }
+  if @worlds_replaced > 0 { @is_copy_wanted = true }
 
   // The last world's chart may have been just as long.
   @coasts = world.island.coasts
@@ -182,7 +200,7 @@ task play {
 fn new_world() -> World {
   var world = World()
   if @input.is_restless {
-    for _ in 0..head_start_ticks { world.tick(@input) }
+    for _ in 0..head_start_ticks { tick(edit world) }
   }
 
   world
@@ -190,14 +208,17 @@ fn new_world() -> World {
 
 fn resume(take snapshot: Snapshot) -> World {
   Snapshot { island: saved, vent, input: next } = take snapshot
-  (@hand, @aim, @is_restless) = (Hand.after(next), none, next.is_restless)
-  (@is_hurried, @is_paused) = (false, true)
+
+  // This drops any press that came while the kept world was loading.
+  (@hand, @last_eruption) = (Hand.after(next, @hand.pointer), Undo())
+  (@is_restless, @is_hurried, @is_paused) = (next.is_restless, false, true)
   World.of(saved, vent)
 }
 
 // Writes any file that's asked for while it waits. That's between ticks, so it's one whole moment.
 fn next_frame(world: World, edit writer: Writer) -> F64 {
   loop {
+    mark_any_new_eruption(world)
     if @is_download_wanted {
       Files.download(writer.write(world.island, world.vent, @input))
       @is_download_wanted = false
@@ -212,7 +233,7 @@ fn next_frame(world: World, edit writer: Writer) -> F64 {
     frame = await race(
       () => some(await Window.next_frame()),
       () => {
-        await until @is_download_wanted or @is_copy_wanted
+        await until @is_download_wanted or @is_copy_wanted or @last_eruption.is_waiting()
         none
       },
     )
@@ -253,9 +274,20 @@ fn animate(edit world: World, edit writer: Writer, canvas: HTMLCanvasElement) {
 }
 
 fn advance(edit world: World, deadline: MonotonicTime) {
-  world.tick(@input)
+  tick(edit world)
   @hand.mark_seen()
   if @is_hurried { world.hurry(@input, () => Clock.monotonic() < deadline) }
+}
+
+fn tick(edit world: World) {
+  mark_any_new_eruption(world)
+  world.tick(@input)
+}
+
+// It's called as soon as a press begins one, so that it can be taken back at once, and also before
+// each tick, in case that comes first.
+fn mark_any_new_eruption(world: World) {
+  if @last_eruption.is_waiting() { @last_eruption.note_world(world.island, world.vent) }
 }
 
 fn draw(world: World, survey: Survey, canvas: HTMLCanvasElement) {

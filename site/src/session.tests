@@ -1,4 +1,5 @@
-// Page tests of saving, opening and keeping a world. They draw nothing, which is much quicker.
+// Page tests of saving, opening and keeping a world, and of taking back an eruption. They draw
+// nothing, which is much quicker.
 import test_tabs { BrowserTab, becomes_true, css, open_blank_tab, role, wait }
 import ./app { button, erupted, hectares, is_on, is_within, ledger, paused_hint, year }
 import ./island_file { aged_file, built, file_of, spoiled_files }
@@ -432,4 +433,162 @@ test "a world with 1,000 centuries is opened, kept and saved whole" {
   reload(tab)
   is_same = save(tab).body == kept(tab)
   expect is_same and shown(tab) == paused and charted(tab).size == 1001
+}
+
+// ## Taking back an eruption
+
+const question = "Take back the last eruption?"
+
+fn can_take_back(tab: BrowserTab) -> Bool { tab.is_enabled(button("Take back the eruption")) }
+
+// Returns the year that the question gives.
+fn ask_to_take_back(tab: BrowserTab) -> Int {
+  tab.click(button("Take back the eruption"))
+  expect tab.is_visible(question)
+  detail = tab.texts(css("dialog.confirm p"))[0]
+  detail.strip_prefix("The island will go back to the year ")?.strip_suffix(".")?.to_int()
+    else panic("the question gives no year")
+}
+
+fn take_back(tab: BrowserTab) {
+  promised = ask_to_take_back(tab)
+  tab.click("Take it back")
+  wait(300ms)
+  expect year(tab) == promised and not can_take_back(tab)
+  expect is_on(tab, "Pause") and not is_on(tab, "Hurry the years")
+}
+
+fn hold(tab: BrowserTab, time: Duration) {
+  app.press(tab, 300.0, 200.0)
+  wait(time)
+  tab.pointer_up()
+}
+
+// It runs for a few years first, so that the page has it as well as its file.
+fn paused_green_island(about_year: Int) -> BrowserTab {
+  tab = visit()
+  open_file(tab, file_of(built(20, about_year - 3), Input {}))
+  toggle(tab, "Pause")
+  run_to(tab, about_year)
+  toggle(tab, "Pause")
+  wait(300ms)
+  expect erupted(tab) == 1_425_600
+  tab
+}
+
+test "a stray tap is taken back with all that it buried, and the island goes on to the same coasts" {
+  set_time_limit(20m)
+  tab = paused_green_island(250)
+  (paused, copy_before) = (shown(tab), kept(tab))
+  tab.press_in(css("#sea"), "space")
+  wait(2s)
+  expect not is_on(tab, "Pause") and erupted(tab) == 1_443_420
+
+  // A copy has every cell's layers and plants, the calendar and the vent.
+  take_back(tab)
+  is_same = save(tab).body == copy_before and kept(tab) == copy_before
+  expect shown(tab) == paused and is_same
+
+  toggle(tab, "Pause")
+  toggle(tab, "Hurry the years")
+  run_to(tab, 400)
+  expect charted(tab)[2..] == ["8.0 hectares", "6.5 hectares"]
+}
+
+test "a no takes nothing back, and after a yes it's the earlier island that's kept" {
+  set_time_limit(20m)
+  tab = paused_green_island(250)
+  (paused, copy_before) = (shown(tab), kept(tab))
+  tab.press_in(css("#sea"), "space")
+  wait(2s)
+  for is_by_escape in [false, true] {
+    expect ask_to_take_back(tab) == paused.0
+    if is_by_escape { tab.press("escape") } else { tab.click("Cancel") }
+    declined_in = year(tab)
+    wait(1500ms)
+    expect erupted(tab) == 1_443_420 and year(tab) > declined_in and not tab.is_visible(question)
+  }
+
+  has_kept_the_tap = kept(tab) != copy_before
+  expect has_kept_the_tap
+  take_back(tab)
+  wait(700ms)
+  reload(tab)
+  expect shown(tab) == paused and erupted(tab) == 1_425_600 and is_on(tab, "Pause")
+}
+
+test "only the last eruption can be taken back, and only once" {
+  set_time_limit(20m)
+  tab = paused_green_island(210)
+  hold(tab, 3s)
+  wait(2s)
+  hold(tab, 1s)
+  wait(300ms)
+  expect erupted(tab) == 1_710_720
+  take_back(tab)
+  between = shown(tab)
+  expect erupted(tab) == 1_639_440 and ledger(tab)[0] > 0
+
+  wait(2s)
+  expect not can_take_back(tab)
+  hold(tab, 100ms)
+  take_back(tab)
+  expect shown(tab) == between
+}
+
+test "presses half a second apart are taken back together, and hurrying is turned off" {
+  set_time_limit(20m)
+  tab = paused_green_island(210)
+  paused = shown(tab)
+  hold(tab, 1s)
+  wait(500ms)
+  hold(tab, 1s)
+  wait(300ms)
+  expect erupted(tab) == 1_568_160
+  toggle(tab, "Hurry the years")
+  take_back(tab)
+  expect erupted(tab) == 1_425_600 and shown(tab) == paused
+}
+
+test "a volcano goes back to erupting by itself, and has the coasts that it would have had" {
+  set_time_limit(20m)
+  tab = visit()
+  run_to(tab, 12)
+  expect not can_take_back(tab)
+  app.press(tab, 120.0, 250.0)
+  wait(2s)
+  tab.pointer_up()
+  expect not is_on(tab, "Erupt by itself")
+  take_back(tab)
+  expect is_on(tab, "Erupt by itself") and 12 <= year(tab) <= 13
+
+  toggle(tab, "Pause")
+  toggle(tab, "Hurry the years")
+  run_to(tab, 300)
+  expect charted(tab).map(text => hectares(text)) == [14.1, 11.6, 9.6] and not can_take_back(tab)
+}
+
+test "a first eruption can be taken back, but not after a reload, an emptying or an opened file" {
+  set_time_limit(20m)
+  tab = visit()
+  empty(tab)
+  wait(300ms)
+  hold(tab, 3s)
+  expect tab.texts(css(".date span")) != ["no land"]
+  take_back(tab)
+  expect ledger(tab) == [0, 0, 0, 0] and tab.texts(css(".date span")) == ["no land"]
+
+  for way in ["reload", "empty", "open"] {
+    hold(tab, 500ms)
+    expect can_take_back(tab)
+    match way {
+      "reload" => reload(tab)
+      "empty" => empty(tab)
+      else => open_file(tab, file_of(built(1, 0), Input {}))
+    }
+
+    expect not can_take_back(tab)
+    wait(300ms)
+    expect not can_take_back(tab)
+  }
 }

@@ -1,6 +1,6 @@
 .controls { position: fixed; top: var(--edge); right: var(--edge); display: flex; gap: 0.4rem; }
 button { width: 2.6rem; height: 2.6rem; border: 1px solid #fff3; border-radius: 50%; color: #e6eef3; background: var(--glass); }
-button:hover { border-color: #fff9; }
+button:enabled:hover { border-color: #fff9; }
 button[aria-pressed="true"] { color: #2a1200; background: #ffa352; }
 
 /* The hint is centered in the room between two panels, and wraps to fit it. The ledger and the buttons each need less than 18rem. */

@@ -36,6 +36,15 @@ pub view Controls() {
     />
     <button
       class="icon"
+      aria-label="Take back the eruption"
+      data-tip="Take back the eruption"
+      disabled={session.year_to_go_back_to is none}
+      on.click={await ask_to_take_back()}
+    >
+      <Icon name={icons.skip_back}/>
+    </button>
+    <button
+      class="icon"
       aria-label="Empty the sea"
       data-tip="Empty the sea"
       on.click={await ask_to_empty()}
@@ -66,6 +75,14 @@ view Toggle(label: Str, icon: icons.Drawing, is_on: Bool, on.toggle) {
   >
     <Icon name={icon}/>
   </button>
+}
+
+fn ask_to_take_back() {
+  year = session.year_to_go_back_to else return
+  detail = "The island will go back to the year {year}."
+  if await dialog.confirm("Take back the last eruption?", detail: detail, accept: "Take it back") {
+    session.take_back_the_eruption()
+  }
 }
 
 fn ask_to_empty() {
