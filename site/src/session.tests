@@ -592,3 +592,130 @@ test "a first eruption can be taken back, but not after a reload, an emptying or
     expect not can_take_back(tab)
   }
 }
+
+test "the centuries and the volcano's own eruptions since the press go with it, from the file too" {
+  set_time_limit(20m)
+  tab = visit()
+  open_file(tab, file_of(built(8, 97), Input {}))
+  (paused, copy_before) = (shown(tab), kept(tab))
+  hold(tab, 500ms)
+  wait(500ms)
+  own_share = erupted(tab)
+  toggle(tab, "Erupt by itself")
+  wait(4s)
+  tab.lose_gpu(missing_for: 1s)
+  wait(3s)
+  expect erupted(tab) > own_share and charted(tab).size == 1
+
+  take_back(tab)
+  is_same = kept(tab) == copy_before
+  expect shown(tab) == paused and is_same and charted(tab) == []
+  expect not is_on(tab, "Erupt by itself")
+
+  toggle(tab, "Pause")
+  run_to(tab, 100)
+  toggle(tab, "Pause")
+  wait(100ms)
+  reload(tab)
+  expect charted(tab) == ["3.2 hectares"]
+}
+
+test "however a press ends, the second is counted from then, and not while another is held" {
+  set_time_limit(20m)
+  tab = visit()
+  empty(tab)
+  wait(300ms)
+  for ending in ["pause", "blur", "menu", "cancel"] {
+    for gap in [900ms, 1100ms] {
+      start = erupted(tab)
+      if ending == "cancel" {
+        tab.finger_down(css("#sea"), 300.0, 200.0)
+      } else {
+        app.press(tab, 300.0, 200.0)
+      }
+
+      wait(300ms)
+      match ending {
+        "pause" => tab.fire_event(button("Pause"), "click")
+        "blur" => tab.focus(button("See the heat"))
+        "menu" => tab.fire_event(css("#sea"), "contextmenu")
+        else => tab.cancel_touch()
+      }
+
+      // This late release ends nothing.
+      wait(gap)
+      if ending != "cancel" { tab.pointer_up() }
+      hold(tab, 100ms)
+      take_back(tab)
+      expect (ending, erupted(tab) - start) == (ending, if gap < 1s { 0 } else { 18 * 1188 })
+    }
+  }
+
+  before = shown(tab)
+  tab.finger_down(css("#sea"), 300.0, 200.0)
+  for _ in 0..2 {
+    tab.finger_down(css("#sea"), 400.0, 240.0, finger: 2)
+    tab.finger_up(finger: 2)
+    wait(1100ms)
+  }
+
+  tab.finger_up()
+  take_back(tab)
+  expect shown(tab) == before
+}
+
+test "a tap that no tick has seen can be taken back, and still counts if a later one is" {
+  set_time_limit(10m)
+  tab = visit()
+  empty(tab)
+  wait(300ms)
+  tab.press_in(css("#sea"), "space")
+  take_back(tab)
+  toggle(tab, "Pause")
+  wait(1s)
+  expect erupted(tab) == 0
+
+  tab.press_in(css("#sea"), "space")
+  toggle(tab, "Pause")
+  wait(2s)
+  hold(tab, 1s)
+  take_back(tab)
+  expect erupted(tab) == 0
+  toggle(tab, "Pause")
+  wait(1s)
+  expect erupted(tab) == 15 * 1188 and not can_take_back(tab)
+}
+
+test "taking back ends any press, and a Space that's still down from one isn't a yes" {
+  set_time_limit(10m)
+  tab = visit()
+  empty(tab)
+  wait(300ms)
+  tab.focus(css("#sea"))
+  tab.key_down("space")
+  wait(500ms)
+  _ = ask_to_take_back(tab)
+  expect tab.is_focused("Cancel")
+  tab.key_repeat("space")
+  tab.key_up("space")
+  wait(300ms)
+  expect erupted(tab) == 30 * 1188 and can_take_back(tab) and not tab.is_visible(question)
+
+  tab.finger_down(css("#sea"), 300.0, 200.0)
+  wait(500ms)
+  take_back(tab)
+  toggle(tab, "Pause")
+  wait(1s)
+  expect erupted(tab) == 0
+}
+
+test "an eruption on a world with 1,000 centuries is taken back whole" {
+  set_time_limit(20m)
+  tab = visit()
+  file = aged_file(built(20, 100), 1000)
+  open_file(tab, file)
+  hold(tab, 1s)
+  take_back(tab)
+  is_same = kept(tab) == file
+  expect is_same and year(tab) == 100_000
+}
