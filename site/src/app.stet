@@ -8,11 +8,16 @@ import ./panels/controls { Controls }
 import ./panels/ledger { Ledger }
 import ./panels/slice { Slice }
 import ./session
+import ./undo { Undo }
 
 // None of these can be undone, so each needs a yes.
 claim before session.empty_the_sea() { dialog.confirm returned true }
 claim before session.open_island(_) { dialog.confirm returned true }
 claim before session.take_back_the_eruption() { dialog.confirm returned true }
+claim never uses Undo.take_back except [session.take_back_the_eruption]
+
+// A yes to taking back isn't a yes to losing an island that refused storage may be hiding.
+claim never uses keeper.give_up_the_old_island except [session.empty_the_sea, session.open_island]
 
 // Nothing goes around the keeper's check that this is the newest tab.
 claim never uses Storage.set_file except [keeper.store]

@@ -129,6 +129,22 @@ fn as_ticked(take world: World, input: Input) -> World {
   world
 }
 
+// They have the same island and vent, both now and after their next ticks.
+pub spec fn go_on_alike(a: World, a_input: Input, b: World, b_input: Input) -> Bool {
+  identical(a.island, b.island)
+    and identical(a.vent, b.vent)
+    and a.island.is_within_limits()
+    and identical(as_ticked(a, a_input).island, as_ticked(b, b_input).island)
+    and identical(as_ticked(a, a_input).vent, as_ticked(b, b_input).vent)
+}
+
+// So steam, gulls and the cross-section can start afresh without changing an island's future.
+pub proof fn scenery_changes_nothing(a: World, b: World, input: Input) {
+  require identical(a.island, b.island) and identical(a.vent, b.vent)
+  require a.island.is_within_limits()
+  claim go_on_alike(a, input, b, input)
+}
+
 // The cross-section follows a pointer that's exploring the land, or else an eruption.
 fn World.place_of_interest(self, input: Input) -> Vec2? {
   if input.pointer is some(at) and not input.is_pressed {
