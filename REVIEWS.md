@@ -30,3 +30,45 @@ Each of these was seen, and none breaks a rule in README.md.
 - **The rules.** Four hours of erupting by itself (765 centuries), presses of three minutes at the map's corners and edges, and rests of 160 centuries. Nothing panicked, every world's file opened again, and the rested islands vanished. The page and native code reached the same bytes from three files, over as many as 520 years, hurried on the page and not natively.
 
 Not tried: a real GPU, a phone, Safari or Firefox. A run that included a forged file with 1,200 km of lava in one cell was stopped after ten minutes, and wasn't followed up, since no play could make that file.
+
+## 2027-01-08, of aec7afc
+
+A second look at the same code, in places that the review above didn't try. One small bug, and four more questions for the owner.
+
+### Bug: with the browser's text set larger, the chart covers buttons
+
+**Input.** Set Chromium's font size to "Large" (20 px, where the default is 16). In a window of 360 by 500, open an island, click the sea, and then click the middle of "Take back the eruption". Do the same with "Empty the sea".
+
+**Right answer.** Each asks its question. README.md says that from 360 by 360 up, "no two panels overlap, and every button can be reached", and makes no exception for the size of text. The ticket says that those rules hold with six buttons.
+
+**What it did.** Both clicks opened the chart, whose corner lay over all of "Empty the sea" and most of "Take back the eruption". Other windows went wrong too, though none of the 19 that were tried did at the default size:
+
+| Text | Window | What was wrong |
+|-|-|-|
+| Large | 360 by 481 | Both of those buttons are hidden. |
+| Large | 375 by 553 | Most of "Empty the sea" is hidden. |
+| Large | 667 by 375, and 844 by 390 | The cross-section overlaps the figures. |
+| Very large (24 px) | 375 by 553 | Both of those buttons are hidden. |
+| Very large | 667 by 375 | The cross-section is a thin strip that runs off the top and covers the year, and buttons cover the title. |
+| Very large | 768 by 1,024 | The buttons overlap the title's panel. |
+| Very large | 1,024 by 768 | The hint reaches into the middle of the window. |
+
+The four windows that were tried from 1,280 by 600 up were sound at both sizes.
+
+### For the owner to decide
+
+Each of these was seen. The numbers go on from the review above.
+
+5. **Should a click on the cross-section erupt?** It looks like the chart beside it, which a click enlarges. But a click on it went through to the sea that it hides, ended the pause and erupted 17,820 m³. So did a click on the figures. Like any stray click, that uses up the chance to take back the eruption before it.
+6. **Should an upright phone show the whole shoal, and only what can be pressed?** At 390 by 844 it shows under half of the map's width, and can't pan. An island that was built in the west at 844 by 390 was nearly all off the screen once the window was turned. The top and bottom sixths of that window are beyond the map, and look like any deep water. A finger 40 px from the top opened the vent about 100 px below it, though README.md says that a press opens one "at the pointer".
+7. **Should a click erupt while the page says "This page needs WebGPU."?** A paused island lost its GPU, and the blank page was clicked once. When a GPU came back five seconds later, the pause was over and 17,820 m³ had erupted where the click had been. It could be taken back.
+8. **Should an island be savable while there's no GPU?** That same page has no buttons, so there's no chart and no "Save to a file". The kept island is safe, but can't be carried to a browser that can show it.
+
+### Tried, and found sound
+
+- **Keeping, in Chromium, in real time, on a GPU in software.** Closing the tab, quitting the browser and killing it each lost only the last few seconds. Keeping went on after the tab was frozen and thawed, and after the site's data was cleared under a running page. A newer tab with no GPU left the kept island alone, even when it was clicked. Memory and storage stayed about level through 15 minutes of erupting by itself, hurried.
+- **Files.** The same file chosen twice, a second chosen while the question was up, the chart closed just as one was chosen, and one overwritten on disk before the yes. An island with as many centuries as the one that it replaced got its own outlines on the chart.
+- **Input and the picture.** A click or a tap outside the chart, a double click that opens it, a click on the disabled button, Space let go with Shift down, taking back by keys alone, a finger lifted while a question was up, and a screen of double density. In a scratch copy whose clock began a week on, the picture still looked right.
+- **The rules, natively.** Twelve random histories, each of twelve eruptions: circular drags, rings of vents, showers of taps and plain holds. They made up to 48 hectares and ten shores. A twin that was saved and opened about every eight seconds of eruption had the same bytes after each one. Left alone, all lava set within 70 years, every island vanished within 49 centuries, and every file opened.
+
+Not tried: a real GPU, a phone, Safari or Firefox. Phones were only windows of their size in Chromium, with simulated touch, and a phone's own setting for larger text may act differently.
