@@ -719,3 +719,89 @@ test "an eruption on a world with 1,000 centuries is taken back whole" {
   is_same = kept(tab) == file
   expect is_same and year(tab) == 100_000
 }
+
+// ## Presses that aren't meant for the sea
+
+fn green_file() -> List<u8> { file_of(built(20, 250), Input {}) }
+
+fn opened_green_island() -> BrowserTab {
+  tab = visit()
+  tab.resize(900, 600)
+  open_file(tab, green_file())
+  wait(1s)
+  tab
+}
+
+fn is_as_opened(tab: BrowserTab) -> Bool {
+  is_on(tab, "Pause") and year(tab) == 250 and erupted(tab) == 1_425_600 and not can_take_back(tab)
+}
+
+// In pixels, from the window's top left corner.
+data Spot { x: F64, y: F64 }
+
+const open_water = Spot { x: 200.0, y: 300.0 }
+
+fn middle_of(tab: BrowserTab, target: Str) -> Spot {
+  box = tab.bounding_box(target)
+  Spot { x: box.x + box.width / 2.0, y: box.y + box.height / 2.0 }
+}
+
+type Device = mouse | finger
+
+// Presses whatever is at that spot.
+fn press_at(tab: BrowserTab, device: Device, spot: Spot, held: Duration = 0s) {
+  front =
+    css(["dialog.confirm", "dialog"].first_where(name => tab.is_visible(css(name))) else "body")
+  box = tab.bounding_box(front)
+  if device == :finger {
+    tab.finger_down(front, spot.x - box.x, spot.y - box.y)
+    wait(held)
+    tab.finger_up()
+  } else {
+    tab.point_at(front, spot.x - box.x, spot.y - box.y)
+    tab.pointer_down()
+    wait(held)
+    tab.pointer_up()
+  }
+}
+
+fn press_twice(tab: BrowserTab, device: Device, target: Str) {
+  spot = middle_of(tab, target)
+  press_at(tab, device, spot)
+  wait(150ms)
+  press_at(tab, device, spot)
+  wait(2s)
+}
+
+test "a double click on either answer doesn't erupt, so the earlier island isn't lost" {
+  set_time_limit(20m)
+  tab = opened_green_island()
+  for device in Device.all {
+    press_at(tab, device, open_water)
+    wait(3s)
+    expect erupted(tab) == 1_443_420 and ask_to_take_back(tab) == 250
+    press_twice(tab, device, "Cancel")
+    expect erupted(tab) == 1_443_420
+    expect ask_to_take_back(tab) == 250
+    press_twice(tab, device, "Take it back")
+    expect is_as_opened(tab)
+  }
+}
+
+test "a double click on Close doesn't erupt, but a later or farther click after a question does" {
+  set_time_limit(20m)
+  tab = opened_green_island()
+  tab.click("Open the chart")
+  press_twice(tab, :mouse, "Close")
+  expect is_as_opened(tab)
+
+  for (gap, rise, total) in [(600ms, 0.0, 1_443_420), (150ms, 100.0, 1_461_240)] {
+    tab.click(button("Empty the sea"))
+    cancel = middle_of(tab, "Cancel")
+    press_at(tab, :mouse, cancel)
+    wait(gap)
+    press_at(tab, :mouse, Spot { ..cancel, y: cancel.y - rise })
+    wait(2s)
+    expect erupted(tab) == total
+  }
+}
