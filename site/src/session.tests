@@ -805,3 +805,96 @@ test "a double click on Close doesn't erupt, but a later or farther click after 
     expect erupted(tab) == total
   }
 }
+
+// All that a press can change.
+fn state_of(tab: BrowserTab) -> (Int, Bool, List<Bool>) {
+  switches = ["Pause", "Erupt by itself", "Hurry the years", "See the heat"]
+  (erupted(tab), can_take_back(tab), switches.map(name => is_on(tab, name)))
+}
+
+// Closes whatever is open by a press at the spot, and then presses there again.
+fn is_second_press_harmless(tab: BrowserTab, device: Device, spot: Spot, held: Duration) -> Bool {
+  press_at(tab, device, spot)
+  wait(150ms)
+  expect not tab.is_visible(css("dialog"))
+  before = state_of(tab)
+  press_at(tab, device, spot, held: held)
+  wait(600ms)
+  state_of(tab) == before
+}
+
+test "however a click or a tap closes a dialog, and whatever is behind it, a second does nothing" {
+  set_time_limit(20m)
+  tab = visit()
+
+  // The enlarged chart leaves all the buttons in view at this size.
+  tab.resize(1400, 500)
+  file = file_of(built(1, 20), Input {})
+  var harmful = List<Text>()
+  for (device, held) in Device.all.flat_map(way => [(way, 0s), (way, 700ms)]) {
+    for (opener, target) in [
+      ("Take back the eruption", button("Cancel")),
+      ("Take back the eruption", button("Take it back")),
+      ("Empty the sea", button("Cancel")),
+      ("Empty the sea", button("Empty it")),
+      ("Open the chart", button("Close")),
+      ("Open the chart", button("Open it")),
+      ("Open the chart", css("h1")),
+      ("Open the chart", css("[aria-label='Pause']")),
+      ("Open the chart", css("[aria-label='Erupt by itself']")),
+    ] {
+      open_file(tab, file)
+      if opener == "Take back the eruption" {
+        tab.press_in(css("#sea"), "space")
+        wait(600ms)
+      }
+
+      tab.click(button(opener))
+      if target == button("Open it") { choose(tab, "again.island", file) }
+      if not is_second_press_harmless(tab, device, middle_of(tab, target), held) {
+        harmful.push("{opener}, and then {target} by {device.name} for {held}")
+      }
+    }
+  }
+
+  expect harmful == []
+}
+
+test "a press is ignored just within half a second and 30 pixels of the click that closed a dialog" {
+  set_time_limit(20m)
+  tab = visit()
+  empty(tab)
+  for gap in [0s, 490ms, 510ms] {
+    for (x, y) in [(0, 0), (29, 0), (31, 0), (0, -29), (0, -31), (-20, 20), (-22, 22)] {
+      tab.click(button("Empty the sea"))
+      middle = middle_of(tab, "Cancel")
+      cancel = Spot { x: middle.x.round(), y: middle.y.round() }
+      before = erupted(tab)
+      press_at(tab, :mouse, cancel)
+      wait(gap)
+      press_at(tab, :mouse, Spot { x: cancel.x + F64(x), y: cancel.y + F64(y) })
+      wait(600ms)
+      added = if gap <= 500ms and x * x + y * y <= 30 * 30 { 0 } else { 17_820 }
+      expect (gap, x, y, erupted(tab) - before) == (gap, x, y, added)
+    }
+  }
+}
+
+test "a dialog that a key closed holds back no press, even just after a click in it" {
+  set_time_limit(10m)
+  tab = visit()
+  empty(tab)
+  for (opener, key) in [
+    ("Empty the sea", "escape"), ("Empty the sea", "enter"), ("Open the chart", "escape"),
+  ] {
+    before = erupted(tab)
+    tab.click(button(opener))
+    title = middle_of(tab, css("dialog h2"))
+    press_at(tab, :mouse, title)
+    if key == "enter" { tab.focus("Cancel") }
+    tab.press(key)
+    press_at(tab, :mouse, title)
+    wait(600ms)
+    expect (opener, key, erupted(tab) - before) == (opener, key, 17_820)
+  }
+}
