@@ -2,6 +2,7 @@
 import browser
 import shading { vec2 }
 import widgets/dialog
+import ./double_clicks
 import ./keeper
 import ./panels/chart { Chart }
 import ./panels/controls { Controls }
@@ -40,6 +41,7 @@ view Page() {
       on.keyup={if event.key == " " { session.release(:keyboard) }}
       on.blur={session.release_all()}
       on.pointerdown={
+        if double_clicks.is_stray(event) { return }
         session.point(event)
         if event.button == 0 { session.press(session.holder_of(event)) }
       }

@@ -2,6 +2,7 @@
 import icons { Icon }
 import widgets/dialog
 import widgets/tooltips
+import ../double_clicks
 import ../keeper
 import ../rules/column { meter }
 import ../rules/terrain { Tally }
@@ -65,12 +66,16 @@ pub view Controls() {
 
 // A Space that's still down from feeding the vent repeats here, and mustn't count as a click.
 view Toggle(label: Str, icon: icons.Drawing, is_on: Bool, on.toggle) {
+  // A press's click comes when it's let go, which may be much later. A key's has a count of 0.
+  var is_press_stray = false
+
   <button
     class="icon"
     aria-label={label}
     data-tip={label}
     aria-pressed={is_on}
-    on.click={on.toggle()}
+    on.pointerdown={@is_press_stray = double_clicks.is_stray(event)}
+    on.click={if event.click_count == 0 or not @is_press_stray { on.toggle() }}
     on.keydown.space={if event.repeat { event.prevent_default() }}
   >
     <Icon name={icon}/>
