@@ -898,3 +898,24 @@ test "a dialog that a key closed holds back no press, even just after a click in
     expect (opener, key, erupted(tab) - before) == (opener, key, 17_820)
   }
 }
+
+test "a press on the cross-section doesn't erupt behind it, but a drag goes on across it" {
+  set_time_limit(20m)
+  tab = opened_green_island()
+  section = middle_of(tab, css("figure"))
+  for held in [0s, 2s] {
+    press_at(tab, :mouse, section, held: held)
+    wait(600ms)
+    expect is_as_opened(tab)
+  }
+
+  app.press(tab, open_water.x, open_water.y)
+  wait(500ms)
+  tab.point_at(css("#sea"), section.x, section.y)
+  wait(1500ms)
+  tab.pointer_up()
+  for _ in 0..2 {
+    wait(1s)
+    expect erupted(tab) == 1_568_160
+  }
+}
