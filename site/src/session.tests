@@ -919,3 +919,68 @@ test "a press on the cross-section doesn't erupt behind it, but a drag goes on a
     expect erupted(tab) == 1_568_160
   }
 }
+
+// The middle of a panel, and a spot near each of its sides.
+fn spots_on(tab: BrowserTab, panel: Str) -> List<Spot> {
+  box = tab.bounding_box(css(panel))
+  [(0.5, 0.5), (0.05, 0.5), (0.95, 0.5), (0.5, 0.05), (0.5, 0.95)].map(((across, down)) => Spot {
+    x: box.x + across * box.width,
+    y: box.y + down * box.height,
+  })
+}
+
+fn bring_up_a_notice(tab: BrowserTab) {
+  tab.set_storage_full(true)
+  expect becomes_true(5s, () => tab.is_visible(not_kept))
+}
+
+test "a press goes through the title, the figures and the hint, but not the cross-section or a notice" {
+  set_time_limit(20m)
+  tab = visit()
+  tab.resize(900, 600)
+  empty(tab)
+  wait(1s)
+  var wrong = List<Text>()
+  for (panel, added) in [
+    ("h1", 17_820), (".ledger", 17_820), (".hint", 17_820), ("figure", 0), (".trouble", 0),
+  ] {
+    if panel == ".trouble" { bring_up_a_notice(tab) }
+    for device in Device.all {
+      for spot in spots_on(tab, panel) {
+        before = erupted(tab)
+        press_at(tab, device, spot)
+        wait(600ms)
+        if erupted(tab) != before + added { wrong.push("{panel} by {device.name}") }
+      }
+    }
+  }
+
+  expect wrong == []
+}
+
+test "a press on the cross-section or a notice doesn't end one that's feeding the vent" {
+  set_time_limit(20m)
+  tab = visit()
+  empty(tab)
+  bring_up_a_notice(tab)
+  for panel in ["figure", ".trouble"] {
+    for device in Device.all {
+      for is_by_space in [false, true] {
+        before = erupted(tab)
+        tab.focus(css("#sea"))
+        if is_by_space {
+          tab.key_down("space")
+        } else {
+          tab.finger_down(css("#sea"), 300.0, 150.0, finger: 2)
+        }
+
+        wait(300ms)
+        press_at(tab, device, middle_of(tab, css(panel)))
+        wait(300ms)
+        if is_by_space { tab.key_up("space") } else { tab.finger_up(finger: 2) }
+        wait(600ms)
+        expect (panel, device, erupted(tab) - before) == (panel, device, 36 * 1188)
+      }
+    }
+  }
+}
