@@ -26,7 +26,12 @@ claim never uses Storage.set_file except [keeper.store]
 view Page() {
   // The browser's menu may swallow a release. It can open over a panel, and its event's id needn't
   // be that of the pointer that's down.
-  <main class="dark" on.contextmenu={if not event.touch { session.release_mice_and_pens() }}>
+  <main
+    class="dark"
+    on.contextmenu={
+      if event.touch { event.prevent_default() } else { session.release_mice_and_pens() }
+    }
+  >
     <canvas
       id="sea"
       role="img"
@@ -49,7 +54,6 @@ view Page() {
       on.pointerleave={session.stop_pointing()}
       on.pointerup={session.release(session.holder_of(event))}
       on.pointercancel={session.release(session.holder_of(event))}
-      on.contextmenu={if event.touch { event.prevent_default() }}
     ></canvas>
     if session.has_gpu == false {
       <p class="notice" role="alert">"This page needs WebGPU."</p>

@@ -54,7 +54,8 @@ pub view Controls() {
     </button>
   </div>
   if keeper.notice is some(notice) {
-    <p class="hint trouble" role="alert">{notice}</p>
+    // Like the cross-section, it stops a press, and leaves the focus where it is.
+    <p class="hint trouble" role="alert" on.mousedown={event.prevent_default()}>{notice}</p>
   } else if session.is_paused {
     <p class="hint">"The years are paused. Hold to erupt, or turn off Pause."</p>
   } else {

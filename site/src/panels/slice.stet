@@ -3,7 +3,8 @@ import browser
 import ../session
 
 pub view Slice() {
-  <figure>
+  // A press here mustn't take the focus from the sea, since that would end any press that's on it.
+  <figure on.mousedown={event.prevent_default()}>
     <canvas
       id="section"
       role="img"
