@@ -984,3 +984,21 @@ test "a press on the cross-section or a notice doesn't end one that's feeding th
     }
   }
 }
+
+const no_gpu = "This page needs WebGPU."
+
+test "a click or Space while the page needs WebGPU doesn't erupt when the picture is back" {
+  set_time_limit(20m)
+  tab = opened_green_island()
+  tab.lose_gpu()
+  expect becomes_true(5s, () => tab.is_visible(no_gpu))
+  press_at(tab, :mouse, open_water)
+  tab.press("space")
+  expect becomes_true(10s, () => not tab.is_visible(no_gpu))
+  wait(2s)
+  expect is_as_opened(tab)
+
+  press_at(tab, :mouse, open_water)
+  wait(1s)
+  expect erupted(tab) == 1_443_420
+}
