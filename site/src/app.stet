@@ -3,6 +3,7 @@ import browser
 import shading { vec2 }
 import widgets/dialog
 import ./double_clicks
+import ./hand { Hand }
 import ./keeper
 import ./panels/chart { Chart }
 import ./panels/controls { Controls }
@@ -22,6 +23,10 @@ claim never uses keeper.give_up_the_old_island except [session.empty_the_sea, se
 
 // Nothing goes around the keeper's check that this is the newest tab.
 claim never uses Storage.set_file except [keeper.store]
+
+// Nor does any press go around the check that there's a sea to be seen.
+claim never uses Hand.press except [session.press]
+claim never uses Undo.note_press except [session.press]
 
 view Page() {
   // The browser's menu may swallow a release. It can open over a panel, and its event's id needn't

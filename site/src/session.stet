@@ -111,7 +111,13 @@ pub fn toggle_pause() {
   }
 }
 
+// The sea is blank while a GPU is being looked for too, though the page doesn't yet say why.
+fn is_sea_shown() -> Bool { @has_gpu == true }
+
 pub fn press(holder: Holder) {
+  claim before Hand.press(_, _) { last is_sea_shown returned true }
+  claim before Undo.note_press(_, _, _) { last is_sea_shown returned true }
+
   @last_eruption.note_press(@input, Clock.monotonic())
   @hand.press(holder)
   (@is_restless, @is_paused) = (false, false)

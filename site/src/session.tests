@@ -1002,3 +1002,36 @@ test "a click or Space while the page needs WebGPU doesn't erupt when the pictur
   wait(1s)
   expect erupted(tab) == 1_443_420
 }
+
+test "no press counts that begins at any time in a GPU's absence, even if it's held past the end" {
+  set_time_limit(20m)
+  tab = visit()
+  file = file_of(built(1, 20), Input {})
+  var harmful = List<Text>()
+
+  // The page is blank for two seconds before it says why, and has a GPU again after four.
+  for start in [100ms, 1900ms, 2100ms, 3900ms] {
+    for way in ["mouse", "finger", "space"] {
+      for held in [0s, 5s - start] {
+        open_file(tab, file)
+        before = state_of(tab)
+        tab.lose_gpu(missing_for: 3s)
+        wait(start)
+        if Device.from_name(way) is some(device) {
+          press_at(tab, device, Spot { x: 300.0, y: 120.0 }, held: held)
+        } else {
+          tab.focus(css("#sea"))
+          tab.key_down("space")
+          wait(held)
+          if held > 0s { tab.key_repeat("space") }
+          tab.key_up("space")
+        }
+
+        wait(5s - start - held)
+        if state_of(tab) != before { harmful.push("{way} after {start} for {held}") }
+      }
+    }
+  }
+
+  expect harmful == []
+}
