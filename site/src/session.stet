@@ -118,6 +118,7 @@ pub fn press(holder: Holder) {
   claim before Hand.press(_, _) { last is_sea_shown returned true }
   claim before Undo.note_press(_, _, _) { last is_sea_shown returned true }
 
+  if not is_sea_shown() { return }
   @last_eruption.note_press(@input, Clock.monotonic())
   @hand.press(holder)
   (@is_restless, @is_paused) = (false, false)
