@@ -105,6 +105,10 @@ pub fn spoiled_files(world: World) -> List<List<u8>> {
   ]
 }
 
+pub fn later_version_of(file: [u8]) -> List<u8> {
+  sealed(concat(["ISLAND\u{2}", file[signature.size..file.size - checksum_size]]))
+}
+
 // With its chart's first coast again for each century, as if it had lasted.
 pub fn aged_file(world: World, centuries: Size) -> List<u8> {
   forged(world, (edit present, edit coasts) => {
@@ -123,7 +127,7 @@ test "a file is refused if it's cut short, damaged, from a later version, or bre
   for size in 0..20 { expect read(file[..size]) is none }
 
   body = file[..file.size - checksum_size]
-  expect read(sealed(concat(["ISLAND\u{2}", body[signature.size..]]))) is none
+  expect read(later_version_of(file)) is none
   expect read(sealed(concat([body, "\u{0}"]))) is none
   expect read(sealed(signature)) is none
   for place in [vec2(-1, 5), vec2(5, 121), vec2(F32.from_bits(0x7fc0_0000), 5)] {

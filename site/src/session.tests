@@ -2,12 +2,12 @@
 // nothing, which is much quicker.
 import test_tabs { BrowserTab, becomes_true, css, open_blank_tab, role, wait }
 import ./app { button, erupted, hectares, is_on, is_within, ledger, paused_hint, year }
-import ./island_file { aged_file, built, file_of, spoiled_files }
+import ./island_file { aged_file, built, file_of, later_version_of, spoiled_files }
 
 with test_tabs
 
 const not_kept = "This island isn't being kept. Save it to a file from the chart."
-const unreadable = "The kept island couldn't be read."
+const unreadable = "The kept island couldn't be read. Nothing is kept until you empty the sea."
 const refusal = "That file isn't an island that this page can open."
 
 fn visit(browser: Str = "tab") -> BrowserTab {
@@ -294,25 +294,81 @@ test "emptying the sea empties what's kept, and a choice that's made while pause
 
 // ## When keeping fails
 
-test "a kept copy that would be refused as a file gives a first visit, and says so for ten seconds" {
+test "a kept copy that would be refused as a file gives a first visit, and goes on saying so" {
   set_time_limit(20m)
   tab = visit()
   first_visit = shown(tab)
   for spoiled in spoiled_files(built(20, 250)) {
-    toggle(tab, "Pause")
-    wait(100ms)
-    tab.store_file("island", spoiled)
-    reload(tab)
+    come_back_to(tab, spoiled)
     expect tab.texts(css(".hint")) == [unreadable] and shown(tab) == first_visit
     expect is_on(tab, "Erupt by itself") and not is_on(tab, "Pause")
   }
 
   toggle(tab, "Pause")
   app.expect_hint_fits(tab, unreadable)
-  wait(9500ms)
-  expect tab.is_visible(unreadable)
-  wait(500ms)
-  expect tab.texts(css(".hint")) == [paused_hint]
+  wait(15s)
+  expect tab.texts(css(".hint")) == [unreadable]
+}
+
+fn green_file() -> List<u8> { file_of(built(20, 250), Input {}) }
+
+fn come_back_to(tab: BrowserTab, contents: [u8]) {
+  if not is_on(tab, "Pause") { toggle(tab, "Pause") }
+  wait(100ms)
+  tab.store_file("island", contents)
+  reload(tab)
+}
+
+fn is_left_alone(tab: BrowserTab, contents: List<u8>) -> Bool {
+  kept(tab) == contents and tab.texts(css(".hint")) == [unreadable]
+}
+
+test "a kept copy that can't be read stays as it is, while the page plays and saves a file" {
+  set_time_limit(20m)
+  green = green_file()
+  tab = visit()
+  for spoiled in [later_version_of(green), green[..green.size / 2].list()] {
+    come_back_to(tab, spoiled)
+    for _ in 0..2 {
+      expect is_on(tab, "Erupt by itself") and erupted(tab) > 0
+      tab.set_frame_rate(1)
+      wait(1m)
+      tab.set_frame_rate(10)
+      wait(1s)
+      is_untouched = kept(tab) == spoiled
+      expect is_untouched
+
+      hold(tab, 2s)
+      take_back(tab)
+      tab.hide()
+      wait(100ms)
+      tab.show()
+      expect save(tab).name == "island-year-{year(tab)}.island"
+      tab.click(button("Empty the sea"))
+      tab.click("Cancel")
+      wait(1s)
+      expect is_left_alone(tab, spoiled)
+      reload(tab)
+    }
+  }
+}
+
+test "a yes to emptying the sea or opening a file replaces a copy that can't be read, at once" {
+  set_time_limit(20m)
+  green = green_file()
+  tab = visit()
+  for is_opening in [false, true] {
+    come_back_to(tab, later_version_of(green))
+    wait(4s)
+    expect tab.texts(role(:alert)) == [unreadable]
+    if is_opening { open_file(tab, green) } else { empty(tab) }
+    expect tab.texts(role(:alert)) == []
+    wait(1s)
+    reload(tab)
+    expect tab.texts(css(".hint")) == [paused_hint]
+    expect erupted(tab) == (if is_opening { 1_425_600 } else { 0 })
+    if is_opening { expect year(tab) == 250 }
+  }
 }
 
 // Returns what was shown in about the year 150, which is the last that there was room for.
@@ -721,8 +777,6 @@ test "an eruption on a world with 1,000 centuries is taken back whole" {
 }
 
 // ## Presses that aren't meant for the sea
-
-fn green_file() -> List<u8> { file_of(built(20, 250), Input {}) }
 
 fn opened_green_island() -> BrowserTab {
   tab = visit()
