@@ -4,6 +4,7 @@ import shading { vec2 }
 import widgets/dialog
 import ./double_clicks
 import ./hand { Hand }
+import ./island_file
 import ./keeper
 import ./panels/chart { Chart }
 import ./panels/controls { Controls }
@@ -18,10 +19,23 @@ claim before session.open_island(_) { dialog.confirm returned true }
 claim before session.take_back_the_eruption() { dialog.confirm returned true }
 claim never uses Undo.take_back except [session.take_back_the_eruption]
 
-// A yes to taking back isn't a yes to losing an island that refused storage may be hiding.
+// A kept island may be replaced only once it's been read, or the viewer has agreed to lose it.
+claim before keeper.allow_replacing() {
+  Storage.get_file returned :missing
+    or island_file.read_file returned some(_)
+    or dialog.confirm returned true
+}
+
+claim never uses keeper.allow_replacing except [
+  keeper.load,
+  keeper.store,
+  keeper.give_up_the_old_island,
+]
+
+// A yes to taking back isn't a yes to losing an island that the page hasn't read.
 claim never uses keeper.give_up_the_old_island except [session.empty_the_sea, session.open_island]
 
-// Nothing goes around the keeper's check that this is the newest tab.
+// Nothing goes around the keeper's checks.
 claim never uses Storage.set_file except [keeper.store]
 
 // Nor does any press go around the check that there's a sea to be seen.

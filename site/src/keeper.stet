@@ -12,8 +12,11 @@ const time_to_say_unreadable = 10s
 var waiting: File? = none
 var has_failed = false
 
-// Storage that was refused as the page opened may have an island in it, which nobody has seen.
-var may_hide_an_island = false
+// What was kept before this visit. Storage that hasn't answered, or was refused, may have an island
+// in it which nobody has seen.
+type OldIsland = unseen | replaceable
+
+var old_island = OldIsland.unseen
 
 // Each tab ranks above all that were opened before it, and only the highest does the keeping.
 var rank = new_rank()
@@ -31,17 +34,21 @@ pub fn load() -> Snapshot? {
   // The last tab may be replacing the copy just now, so one failure isn't enough to give up on it.
   if await Storage.get_file(world_key) is :found(first_try) {
     snapshot = await island_file.read_file(first_try)
-    if snapshot is not none { return snapshot }
+    if snapshot is not none {
+      allow_replacing()
+      return snapshot
+    }
   }
 
   match await Storage.get_file(world_key) {
     :found(file) => {
       snapshot = await island_file.read_file(file)
       if snapshot is none { say_unreadable() }
+      allow_replacing()
       return snapshot
     }
-    :failed(_) => (@has_failed, @may_hide_an_island) = (true, true)
-    :missing => {}
+    :failed(_) => @has_failed = true
+    :missing => allow_replacing()
   }
 
   none
@@ -58,7 +65,10 @@ action say_unreadable() {
 pub fn keep(file: File) { @waiting = file }
 
 // The viewer has said yes to losing the kept island, by emptying the sea or opening a file.
-pub fn give_up_the_old_island() { @may_hide_an_island = false }
+pub fn give_up_the_old_island() { allow_replacing() }
+
+fn allow_replacing() { @old_island = :replaceable }
+fn may_replace() -> Bool { @old_island == :replaceable }
 
 task store_copies {
   loop {
@@ -74,13 +84,10 @@ task store_copies {
 
 pub fn store(file: File) -> Bool {
   claim before Storage.set_file(_, _) { last is_the_newest_tab returned true }
+  claim before Storage.set_file(_, _) { last may_replace returned true }
 
-  if @may_hide_an_island {
-    if await Storage.get_file(world_key) is not :missing { return false }
-    @may_hide_an_island = false
-  }
-
-  is_the_newest_tab() and await Storage.set_file(world_key, file)
+  if @old_island == :unseen and await Storage.get_file(world_key) is :missing { allow_replacing() }
+  may_replace() and is_the_newest_tab() and await Storage.set_file(world_key, file)
 }
 
 // ## Which tab does the keeping
