@@ -6,7 +6,6 @@ import ./island_file { Snapshot }
 const world_key = "island"
 const rank_key = "newest-tab"
 const time_between_tries = 2s
-const time_to_say_unreadable = 10s
 
 // The newest copy, until it's on its way to the disk.
 var waiting: File? = none
@@ -14,7 +13,7 @@ var has_failed = false
 
 // What was kept before this visit. Storage that hasn't answered, or was refused, may have an island
 // in it which nobody has seen.
-type OldIsland = unseen | replaceable
+type OldIsland = unseen | unreadable | replaceable
 
 var old_island = OldIsland.unseen
 
@@ -22,8 +21,8 @@ var old_island = OldIsland.unseen
 var rank = new_rank()
 var is_outranked = false
 
-pub live notice: Str? = if say_unreadable.running and not @is_outranked {
-  "The kept island couldn't be read."
+pub live notice: Str? = if @old_island == :unreadable and not @is_outranked {
+  "The kept island couldn't be read. Nothing is kept until you empty the sea."
 } else if @has_failed or @is_outranked {
   "This island isn't being kept. Save it to a file from the chart."
 } else {
@@ -43,8 +42,7 @@ pub fn load() -> Snapshot? {
   match await Storage.get_file(world_key) {
     :found(file) => {
       snapshot = await island_file.read_file(file)
-      if snapshot is none { say_unreadable() }
-      allow_replacing()
+      if snapshot is none { @old_island = :unreadable } else { allow_replacing() }
       return snapshot
     }
     :failed(_) => @has_failed = true
@@ -54,15 +52,9 @@ pub fn load() -> Snapshot? {
   none
 }
 
-// Its time starts once the tab is seen.
-action say_unreadable() {
-  skip if running
-
-  _ = await Window.next_frame()
-  await sleep(time_to_say_unreadable)
+pub fn keep(file: File) {
+  if @old_island != :unreadable { @waiting = file }
 }
-
-pub fn keep(file: File) { @waiting = file }
 
 // The viewer has said yes to losing the kept island, by emptying the sea or opening a file.
 pub fn give_up_the_old_island() { allow_replacing() }

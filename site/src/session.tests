@@ -371,6 +371,26 @@ test "a yes to emptying the sea or opening a file replaces a copy that can't be 
   }
 }
 
+test "a copy that can't be read outlasts a no to a file, a lost GPU, and a yes in an older tab" {
+  set_time_limit(20m)
+  first = visit()
+  come_back_to(first, picture)
+  first.click("Open the chart")
+  choose(first, "good.island", file_of(built(1, 0), Input {}))
+  first.click("Cancel")
+  choose(first, "picture.png", picture)
+  first.click("Close")
+  first.lose_gpu(missing_for: 1s)
+  wait(3s)
+  expect is_left_alone(first, picture)
+
+  second = visit()
+  expect becomes_true(5s, () => first.texts(role(:alert)) == [not_kept])
+  empty(first)
+  wait(5s)
+  expect is_left_alone(second, picture) and first.texts(role(:alert)) == [not_kept]
+}
+
 // Returns what was shown in about the year 150, which is the last that there was room for.
 fn outrun_the_storage(tab: BrowserTab) -> (Int, List<Int>, Text?, List<Text>) {
   open_file(tab, file_of(built(8, 145), Input {}))
