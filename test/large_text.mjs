@@ -1,0 +1,79 @@
+#!/usr/bin/env node
+// The rules of layout, with the browser's font size set larger. A page test's tab has no such
+// setting, so this is a script.
+import { withPage } from "./support/chromium.mjs"
+
+const windows = [[360, 360], [360, 500], [375, 553], [667, 375], [844, 390], [768, 1024], [1024, 768]]
+
+// Both sides of each width and height at which the styles change.
+for (const width of [360, 560, 561, 800, 801, 1000, 1001, 1200, 1201, 1279, 1280, 1920]) {
+  for (const height of [360, 480, 481, 600, 719, 720, 1000]) windows.push([width, height])
+}
+
+// The longest hint, and each notice.
+const lines = [
+  "Rock gives way slowly. Hold to erupt again, or hurry the years.",
+  "This island isn't being kept. Save it to a file from the chart.",
+  "The kept island couldn't be read. Nothing is kept until you empty the sea.",
+]
+
+// ## In the page
+
+function layoutFaults(lines) {
+  const all = selector => [...document.querySelectorAll(selector)]
+  const boxOf = selector => document.querySelector(selector).getBoundingClientRect()
+  const overlap = (a, b) => a.left < b.right && b.left < a.right && a.top < b.bottom && b.top < a.bottom
+  const middle = new DOMRect(innerWidth / 4, innerHeight / 4, innerWidth / 2, innerHeight / 2)
+  const panels = ["header", ".controls", "figure", ".corner", ".hint"]
+  const words = document.querySelector(".hint").firstChild
+  const faults = new Set()
+  for (const line of lines) {
+    words.data = line
+    if (overlap(boxOf(".hint"), middle)) faults.add(`"${line}" is in the middle`)
+    for (const [k, panel] of panels.entries()) {
+      const box = boxOf(panel)
+      if (box.left < 0 || box.top < 0 || box.right > innerWidth || box.bottom > innerHeight) {
+        faults.add(`${panel} is cut off`)
+      }
+
+      for (const other of panels.slice(0, k)) {
+        if (overlap(box, boxOf(other))) faults.add(`${panel} overlaps ${other}`)
+      }
+    }
+
+    for (const part of all(".hint, header, figcaption, .corner .caption")) {
+      if (part.scrollWidth > part.clientWidth) faults.add(`"${part.textContent}" spills out`)
+    }
+  }
+
+  for (const button of all(".controls button, .corner")) {
+    const box = button.getBoundingClientRect()
+    const front = document.elementFromPoint(box.x + box.width / 2, box.y + box.height / 2)
+    if (!button.contains(front) && !front?.contains(button)) faults.add(`"${button.ariaLabel}" is covered`)
+  }
+
+  return [...faults]
+}
+
+// ## The test
+
+await withPage(async tab => {
+  function report(fontSize, [width, height], faults) {
+    for (const fault of faults) {
+      console.log(`${width} by ${height} at ${fontSize} px: ${fault}`)
+      process.exitCode = 1
+    }
+  }
+
+  // The page opens in the year 2, and goes on once it has a GPU.
+  await tab.resize(900, 600)
+  await tab.waitUntil(() => document.querySelector(".date b")?.textContent.split(" ")[1] > 2)
+
+  for (const size of windows) {
+    await tab.resize(...size)
+    for (const fontSize of [16, 17, 18, 20, 22, 24]) {
+      await tab.setFontSize(fontSize)
+      report(fontSize, size, await tab.run(layoutFaults, lines))
+    }
+  }
+})
