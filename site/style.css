@@ -19,6 +19,11 @@
   :root { --chart-width: 6.6rem; }
 }
 
+/* The panels are sized in rem. In a window under 1,280 by 720 they've no room to follow a larger font size. */
+@media not all and (min-width: 1280px) and (min-height: 720px) {
+  :root { font-size: min(1rem, 16px); }
+}
+
 html, body { height: 100%; overflow: hidden; color: #f4f7f8; background: #05294a; }
 
 /* A long press feeds the vent, so it mustn't select text or scroll the page. */
