@@ -3,7 +3,8 @@
 // setting, so this is a script.
 import { withPage } from "./support/chromium.mjs"
 
-const windows = [[360, 360], [360, 500], [375, 553], [667, 375], [844, 390], [768, 1024], [1024, 768]]
+const devices = [[360, 360], [360, 500], [375, 553], [667, 375], [844, 390], [768, 1024], [1024, 768]]
+const windows = [...devices]
 
 // Both sides of each width and height at which the styles change.
 for (const width of [360, 560, 561, 800, 801, 1000, 1001, 1200, 1201, 1279, 1280, 1920]) {
@@ -16,6 +17,11 @@ const lines = [
   "This island isn't being kept. Save it to a file from the chart.",
   "The kept island couldn't be read. Nothing is kept until you empty the sea.",
 ]
+
+const questions = {
+  "Take back the eruption": "Take back the last eruption?",
+  "Empty the sea": "Empty the sea?",
+}
 
 // ## In the page
 
@@ -57,6 +63,25 @@ function layoutFaults(lines) {
 
 // ## The test
 
+// The pointer rests on each button until its tooltip is up, and goes straight from one to the next.
+async function clickFaults(tab) {
+  await tab.click("#sea")
+  await tab.waitUntil(() => !document.querySelector(".controls :disabled"))
+  for (const [label, question] of Object.entries(questions)) {
+    const button = `[aria-label="${label}"]`
+    await tab.click(button)
+    const asked = await tab.run(() => document.querySelector("dialog[open] h2")?.textContent)
+    if (asked !== question) return [`a click on "${label}" asks ${asked ?? "nothing"}`]
+
+    await tab.click(".confirm-buttons :not(.primary)")
+    await tab.waitUntil(() => !document.querySelector("dialog[open]"))
+    await tab.hover(button)
+    await tab.waitUntil(tip => document.querySelector("[role=tooltip]")?.textContent === tip, label)
+  }
+
+  return []
+}
+
 await withPage(async tab => {
   function report(fontSize, [width, height], faults) {
     for (const fault of faults) {
@@ -74,6 +99,14 @@ await withPage(async tab => {
     for (const fontSize of [16, 17, 18, 20, 22, 24]) {
       await tab.setFontSize(fontSize)
       report(fontSize, size, await tab.run(layoutFaults, lines))
+    }
+  }
+
+  for (const size of devices) {
+    await tab.resize(...size)
+    for (const fontSize of [20, 24]) {
+      await tab.setFontSize(fontSize)
+      report(fontSize, size, await clickFaults(tab))
     }
   }
 })

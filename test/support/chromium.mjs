@@ -71,8 +71,23 @@ function tabOf(send) {
     await waitUntil((x, y) => innerWidth === x && innerHeight === y, width, height)
   }
 
+  // These go to the middle of an element, and so meet whatever is in front there.
+  async function hover(selector) {
+    const box = await run(name => document.querySelector(name).getBoundingClientRect().toJSON(), selector)
+    const spot = { x: box.x + box.width / 2, y: box.y + box.height / 2 }
+    await send("Input.dispatchMouseEvent", { type: "mouseMoved", ...spot })
+    return spot
+  }
+
+  async function click(selector) {
+    const spot = await hover(selector)
+    for (const type of ["mousePressed", "mouseReleased"]) {
+      await send("Input.dispatchMouseEvent", { type, ...spot, button: "left", clickCount: 1 })
+    }
+  }
+
   const setFontSize = standard => send("Page.setFontSizes", { fontSizes: { standard } })
-  return { run, waitUntil, resize, setFontSize }
+  return { run, waitUntil, resize, hover, click, setFontSize }
 }
 
 export async function withPage(steps) {
