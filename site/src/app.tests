@@ -690,3 +690,37 @@ test "every hint fits in a window of any shape, from 360 by 360 up" {
   tab.click(button("Pause"))
   expect_hint_fits(tab, "The years are paused")
 }
+
+test "no tooltip lies over a button or is cut off, however the buttons are arranged" {
+  set_time_limit(10m)
+  tab = open_sea()
+  tab.press_in(css("#sea"), "space")
+  labels = [
+    "Erupt by itself",
+    "See the heat",
+    "Hurry the years",
+    "Pause",
+    "Take back the eruption",
+    "Empty the sea",
+  ]
+
+  var faults = List<Text>()
+  for width in [360, 560, 561, 1280] {
+    for height in [360, 480, 481] {
+      tab.resize(width, height)
+      buttons = tab.bounding_boxes(css(".controls button, .corner"))
+      for label in labels {
+        tab.point_at(css("#sea"), 1.0, 1.0)
+        expect becomes_true(1s, () => not tab.is_visible(role(:tooltip)))
+        tab.hover(button(label))
+        expect becomes_true(1s, () => tab.texts(role(:tooltip)) == [label])
+        tip = tab.bounding_box(css(".floating-panel"))
+        if buttons.any(box => tip.overlaps(box)) or not is_within(tip, F64(width), F64(height)) {
+          faults.push("{width} by {height}: {label}")
+        }
+      }
+    }
+  }
+
+  expect faults == []
+}
