@@ -19,6 +19,15 @@
   :root { --chart-width: 6.6rem; }
 }
 
+/* A tooltip opens under its button. Where the buttons stand in columns, that's on the next one, so it moves up and to their left. */
+@media (max-width: 560px) {
+  .floating-panel { translate: -3.2rem -2.4rem; }
+}
+
+@media (max-width: 560px) and (max-height: 480px) {
+  .floating-panel { translate: -5.5rem -2.2rem; }
+}
+
 /* The panels are sized in rem. In a window under 1,280 by 720 they've no room to follow a larger font size. */
 @media not all and (min-width: 1280px) and (min-height: 720px) {
   :root { font-size: min(1rem, 16px); }
