@@ -61,7 +61,21 @@ function layoutFaults(lines) {
   return [...faults]
 }
 
+// The size of each piece of text in the panels, apart from the chart's years, which go by its scale.
+function textSizes() {
+  const texts = document.querySelectorAll("h1, .date *, dt, dd, .hint, figcaption *, .caption, small")
+  return [...texts].map(text => parseFloat(getComputedStyle(text).fontSize))
+}
+
 // ## The test
+
+function sizeFaults(sizes, sizesAt16, fontSize, [width, height]) {
+  const most = fontSize / 16
+  const least = width >= 1280 && height >= 720 ? most : 1
+  const growths = sizes.map((size, k) => size / sizesAt16[k])
+  const wrong = growths.find(growth => !(least - 0.001 <= growth && growth <= most + 0.001))
+  return wrong === undefined ? [] : [`some text is ${wrong} times its size at 16 px`]
+}
 
 // The pointer rests on each button until its tooltip is up, and goes straight from one to the next.
 async function clickFaults(tab) {
@@ -96,9 +110,12 @@ await withPage(async tab => {
 
   for (const size of windows) {
     await tab.resize(...size)
+    await tab.setFontSize(16)
+    const sizesAt16 = await tab.run(textSizes)
     for (const fontSize of [16, 17, 18, 20, 22, 24]) {
       await tab.setFontSize(fontSize)
       report(fontSize, size, await tab.run(layoutFaults, lines))
+      report(fontSize, size, sizeFaults(await tab.run(textSizes), sizesAt16, fontSize, size))
     }
   }
 
