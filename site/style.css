@@ -28,9 +28,9 @@
   .floating-panel { translate: -5.5rem -2.2rem; }
 }
 
-/* The panels are sized in rem. In a window under 1,280 by 720 they've no room to follow a larger font size. */
+/* The panels are sized in rem, and 1,280 by 720 has room for 24px. A smaller window follows the browser's font size as far as its share of that. */
 @media not all and (min-width: 1280px) and (min-height: 720px) {
-  :root { font-size: min(1rem, 16px); }
+  :root { font-size: min(1rem, max(16px, min(24 * 100vw / 1280, 24 * 100vh / 720))); }
 }
 
 html, body { height: 100%; overflow: hidden; color: #f4f7f8; background: #05294a; }

@@ -4,10 +4,13 @@
 import { withPage } from "./support/chromium.mjs"
 
 const devices = [[360, 360], [360, 500], [375, 553], [667, 375], [844, 390], [768, 1024], [1024, 768]]
-const windows = [...devices]
+
+// Smaller windows than 1,280 by 720, and a font size that each has room for.
+const roomFor = new Map([[[1024, 768], 18], [[1366, 657], 20], [[1279, 719], 22]])
+const windows = [...devices, ...roomFor.keys()]
 
 // Both sides of each width and height at which the styles change.
-for (const width of [360, 560, 561, 800, 801, 1000, 1001, 1200, 1201, 1279, 1280, 1920]) {
+for (const width of [360, 560, 561, 800, 801, 853, 1000, 1001, 1200, 1201, 1279, 1280, 1920]) {
   for (const height of [360, 480, 481, 600, 719, 720, 1000]) windows.push([width, height])
 }
 
@@ -18,6 +21,7 @@ const lines = [
   "The kept island couldn't be read. Nothing is kept until you empty the sea.",
 ]
 
+const cancel = ".confirm-buttons :not(.primary)"
 const questions = {
   "Take back the eruption": "Take back the last eruption?",
   "Empty the sea": "Empty the sea?",
@@ -61,6 +65,19 @@ function layoutFaults(lines) {
   return [...faults]
 }
 
+// The list of centuries scrolls, so it's left out.
+function dialogFaults() {
+  const dialog = document.querySelector("dialog[open]")
+  const faults = []
+  for (const button of dialog.querySelectorAll(":not(.centuries) > button")) {
+    const box = button.getBoundingClientRect()
+    const front = document.elementFromPoint(box.x + box.width / 2, box.y + box.height / 2)
+    if (!button.contains(front)) faults.push(`"${button.ariaLabel ?? button.textContent}" is out of reach`)
+  }
+
+  return faults
+}
+
 // The size of each piece of text in the panels, apart from the chart's years, which go by its scale.
 function textSizes() {
   const texts = document.querySelectorAll("h1, .date *, dt, dd, .hint, figcaption *, .caption, small")
@@ -69,10 +86,10 @@ function textSizes() {
 
 // ## The test
 
-function sizeFaults(sizes, sizesAt16, fontSize, [width, height]) {
-  const most = fontSize / 16
-  const least = width >= 1280 && height >= 720 ? most : 1
-  const growths = sizes.map((size, k) => size / sizesAt16[k])
+function sizeFaults(sizes, sizesAt16, fontSize, size) {
+  const room = size[0] >= 1280 && size[1] >= 720 ? Infinity : roomFor.get(size) ?? 16
+  const [least, most] = [Math.min(fontSize, room) / 16, fontSize / 16]
+  const growths = sizes.map((pixels, k) => pixels / sizesAt16[k])
   const wrong = growths.find(growth => !(least - 0.001 <= growth && growth <= most + 0.001))
   return wrong === undefined ? [] : [`some text is ${wrong} times its size at 16 px`]
 }
@@ -87,7 +104,7 @@ async function clickFaults(tab) {
     const asked = await tab.run(() => document.querySelector("dialog[open] h2")?.textContent)
     if (asked !== question) return [`a click on "${label}" asks ${asked ?? "nothing"}`]
 
-    await tab.click(".confirm-buttons :not(.primary)")
+    await tab.click(cancel)
     await tab.waitUntil(() => !document.querySelector("dialog[open]"))
     await tab.hover(button)
     await tab.waitUntil(tip => document.querySelector("[role=tooltip]")?.textContent === tip, label)
@@ -125,5 +142,18 @@ await withPage(async tab => {
       await tab.setFontSize(fontSize)
       report(fontSize, size, await clickFaults(tab))
     }
+  }
+
+  await tab.setFontSize(24)
+  for (const [opener, closer] of [["Empty the sea", cancel], ["Open the chart", "[aria-label=Close]"]]) {
+    await tab.click(`[aria-label="${opener}"]`)
+    await tab.waitUntil(() => !!document.querySelector("dialog[open]"))
+    for (const size of windows) {
+      await tab.resize(...size)
+      report(24, size, await tab.run(dialogFaults))
+    }
+
+    await tab.click(closer)
+    await tab.waitUntil(() => !document.querySelector("dialog[open]"))
   }
 })
