@@ -269,7 +269,7 @@ test "wherever a menu opens, and whatever is down, only a finger or Space goes o
   }
 }
 
-fn press_times(tab: BrowserTab, key: Str, times: Int) {
+pub fn press_times(tab: BrowserTab, key: Str, times: Int) {
   for _ in 0..times { tab.press(key) }
 }
 

@@ -1059,6 +1059,52 @@ test "a press on the cross-section or a notice doesn't end one that's feeding th
   }
 }
 
+// In a window of 600 by 400, each press of an arrow key is 8 pixels.
+fn move_the_ring_to(tab: BrowserTab, spot: Spot) {
+  tab.point_at(css("#sea"), 0.0, 0.0)
+  tab.focus(css("#sea"))
+  for (key, pixels) in [("right", spot.x), ("down", spot.y)] {
+    app.press_times(tab, key, (pixels / 8.0).round().to_int() else panic("that isn't a spot"))
+  }
+}
+
+test "Space doesn't erupt behind the cross-section, but goes on if the ring is moved there" {
+  set_time_limit(10m)
+  tab = visit()
+  open_file(tab, green_file())
+  section = middle_of(tab, css("figure"))
+  move_the_ring_to(tab, section)
+  tab.press("space")
+  wait(600ms)
+  expect is_as_opened(tab)
+
+  move_the_ring_to(tab, Spot { ..section, y: section.y - 120.0 })
+  tab.key_down("space")
+  wait(500ms)
+  app.press_times(tab, "down", 15)
+  wait(1500ms)
+  tab.key_up("space")
+  wait(600ms)
+  expect erupted(tab) == 1_568_160
+}
+
+test "Space doesn't erupt where a double click has just closed a question" {
+  set_time_limit(10m)
+  tab = visit()
+  open_file(tab, green_file())
+  tab.click(button("Empty the sea"))
+  cancel = middle_of(tab, "Cancel")
+  for _ in 0..2 {
+    press_at(tab, :mouse, cancel)
+    wait(150ms)
+  }
+
+  expect tab.is_focused(css("#sea"))
+  tab.press("space")
+  wait(600ms)
+  expect is_as_opened(tab)
+}
+
 const no_gpu = "This page needs WebGPU."
 
 test "a click or Space while the page needs WebGPU doesn't erupt when the picture is back" {
