@@ -938,7 +938,7 @@ test "a press is ignored just within half a second and 30 pixels of the click th
   set_time_limit(20m)
   tab = visit()
   empty(tab)
-  for gap in [0s, 490ms, 510ms] {
+  for (gap, is_by_space) in [0s, 490ms, 510ms].flat_map(time => [(time, false), (time, true)]) {
     for (x, y) in [(0, 0), (29, 0), (31, 0), (0, -29), (0, -31), (-20, 20), (-22, 22)] {
       tab.click(button("Empty the sea"))
       middle = middle_of(tab, "Cancel")
@@ -946,10 +946,17 @@ test "a press is ignored just within half a second and 30 pixels of the click th
       before = erupted(tab)
       press_at(tab, :mouse, cancel)
       wait(gap)
-      press_at(tab, :mouse, Spot { x: cancel.x + F64(x), y: cancel.y + F64(y) })
+      spot = Spot { x: cancel.x + F64(x), y: cancel.y + F64(y) }
+      if is_by_space {
+        tab.point_at(css("#sea"), spot.x, spot.y)
+        tab.press_in(css("#sea"), "space")
+      } else {
+        press_at(tab, :mouse, spot)
+      }
+
       wait(600ms)
       added = if gap <= 500ms and x * x + y * y <= 30 * 30 { 0 } else { 17_820 }
-      expect (gap, x, y, erupted(tab) - before) == (gap, x, y, added)
+      expect (gap, is_by_space, x, y, erupted(tab) - before) == (gap, is_by_space, x, y, added)
     }
   }
 }
@@ -1059,13 +1066,12 @@ test "a press on the cross-section or a notice doesn't end one that's feeding th
   }
 }
 
-// In a window of 600 by 400, each press of an arrow key is 8 pixels.
+// A window of 600 by 400 has no panel halfway down, and each press of an arrow key is 8 pixels.
 fn move_the_ring_to(tab: BrowserTab, spot: Spot) {
-  tab.point_at(css("#sea"), 0.0, 0.0)
+  tab.point_at(css("#sea"), spot.x, 200.0)
   tab.focus(css("#sea"))
-  for (key, pixels) in [("right", spot.x), ("down", spot.y)] {
-    app.press_times(tab, key, (pixels / 8.0).round().to_int() else panic("that isn't a spot"))
-  }
+  steps = ((spot.y - 200.0) / 8.0).round().to_int() else panic("that isn't a spot")
+  app.press_times(tab, if steps < 0 { "up" } else { "down" }, steps.abs())
 }
 
 test "Space doesn't erupt behind the cross-section, but goes on if the ring is moved there" {
@@ -1086,6 +1092,36 @@ test "Space doesn't erupt behind the cross-section, but goes on if the ring is m
   tab.key_up("space")
   wait(600ms)
   expect erupted(tab) == 1_568_160
+}
+
+test "Space erupts just where the ring is in view, which it is through the title, figures and hint" {
+  set_time_limit(20m)
+  tab = visit()
+  empty(tab)
+  wait(1s)
+  var wrong = List<Text>()
+  for (panel, added) in [
+    ("h1", 17_820), (".ledger", 17_820), (".hint", 17_820), ("figure", 0), (".corner", 0),
+    ("[aria-label=Pause]", 0), (".trouble", 0),
+  ] {
+    if panel == ".trouble" { bring_up_a_notice(tab) }
+    before = erupted(tab)
+    move_the_ring_to(tab, middle_of(tab, css(panel)))
+    tab.press("space")
+    wait(600ms)
+    if erupted(tab) != before + added { wrong.push(panel) }
+  }
+
+  expect wrong == []
+
+  // The window's edges are in view too.
+  for (x, y, across, down) in [(2.0, 2.0, "left", "up"), (598.0, 398.0, "right", "down")] {
+    before = erupted(tab)
+    tab.point_at(css("#sea"), x, y)
+    for key in [across, down, "space"] { tab.press(key) }
+    wait(600ms)
+    expect erupted(tab) == before + 17_820
+  }
 }
 
 test "Space doesn't erupt where a double click has just closed a question" {
