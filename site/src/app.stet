@@ -57,7 +57,7 @@ view Page() {
       aria-label="A shallow sea, seen from above. Hold the pointer or Space down to feed a vent. The arrow keys choose where."
       on.mount={session.draw_sea_on(element)}
       tabindex="0"
-      on.keydown.space={if not event.repeat { session.press(:keyboard) }}
+      on.keydown.space={if not event.repeat { session.press_by_key(event) }}
       on.keydown.left={session.point_by_key(vec2(-1, 0))}
       on.keydown.right={session.point_by_key(vec2(1, 0))}
       on.keydown.up={session.point_by_key(vec2(0, -1))}

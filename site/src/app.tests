@@ -163,16 +163,11 @@ test "a long press makes lava glow in the dark, and then come rock, moss and gul
 test "a vent in deep water sends sparks up and steam downwind" {
   set_time_limit(10m)
   tab = open_sea()
-
-  // The cross-section covers this corner, so the keys take the vent to (54, 370).
-  tab.focus(css("#sea"))
-  press_times(tab, "left", 31)
-  press_times(tab, "down", 21)
-  tab.key_down("space")
+  press(tab, 50.0, 50.0)
   watch(tab, 2s)
-  expect colors_around(tab, 54, 360, 3).any(is_glowing)
-  expect colors_around(tab, 79, 350, 3).count(color => color.r > 70) > 40
-  expect colors_around(tab, 12, 390, 3).count(is_deep) > 40
+  expect colors_around(tab, 50, 40, 3).any(is_glowing)
+  expect colors_around(tab, 75, 30, 3).count(color => color.r > 70) > 40
+  expect colors_around(tab, 12, 70, 3).count(is_deep) > 40
 }
 
 fn has_sparks(tab: BrowserTab, x: Int, y: Int) -> Bool {

@@ -32,8 +32,11 @@ fn forget_if_still_open() { @closings.retain(click => not click.dialog.is_connec
 
 // It goes by when the press was made, since a busy page may hear of it much later.
 pub fn is_stray(press: PointerEvent) -> Bool {
-  @closings.any(click => {
-    distance = (press.client_x - click.x).hypot(press.client_y - click.y)
-    press.time_stamp - click.ms <= longest_gap_ms and distance <= reach_pixels
-  })
+  is_stray_at(press.client_x, press.client_y, press.time_stamp)
+}
+
+pub fn is_stray_at(x: F64, y: F64, ms: F64) -> Bool {
+  @closings.any(
+    click => ms - click.ms <= longest_gap_ms and (x - click.x).hypot(y - click.y) <= reach_pixels
+  )
 }

@@ -3,6 +3,7 @@ import browser
 import gpu
 import graphics
 import shading { Vec2, vec2 }
+import ./double_clicks
 import ./hand { Hand, Holder }
 import ./island_file { Snapshot, Writer }
 import ./keeper
@@ -74,8 +75,8 @@ pub fn point(event: PointerEvent) {
 }
 
 pub fn point_by_key(heading: Vec2) {
-  (width, height) = Window.size()
-  shown = camera(F32(max(width, 1)) / F32(max(height, 1)))
+  size = window_size()
+  shown = camera(size.x / size.y)
   wanted = (@hand.pointer else center_of(grid.middle)) + heading * cells_per_key
   place = on_the_map(wanted.max(shown.top_left).min(shown.top_left + shown.size))
   @aim = place
@@ -124,6 +125,18 @@ pub fn press(holder: Holder) {
   (@is_restless, @is_paused) = (false, false)
 }
 
+// Space presses where the pointer or the ring is, and is held back where a click would be.
+pub fn press_by_key(event: KeyEvent) {
+  if @hand.pointer is some(place) {
+    (x, y) = in_the_window(place)
+    is_ring_hidden =
+      @aim is not none and document.element_from_point(x, y) is some(front) and front.id != "sea"
+    if is_ring_hidden or double_clicks.is_stray_at(x, y, event.time_stamp) { return }
+  }
+
+  press(:keyboard)
+}
+
 pub fn empty_the_sea() {
   (@hand, @aim, @is_restless, @is_hurried, @is_paused) = (Hand(), none, false, false, false)
   keeper.give_up_the_old_island()
@@ -151,6 +164,18 @@ fn place_of(event: PointerEvent) -> Vec2 {
   size = vec2(F32(max(event.width, 1.0)), F32(max(event.height, 1.0)))
   shown = camera(size.x / size.y)
   on_the_map(shown.top_left + vec2(F32(event.x), F32(event.y)) / size * shown.size)
+}
+
+fn in_the_window(place: Vec2) -> (F64, F64) {
+  size = window_size()
+  shown = camera(size.x / size.y)
+  pixels = (place - shown.top_left) / shown.size * size
+  (F64(pixels.x), F64(pixels.y))
+}
+
+fn window_size() -> Vec2 {
+  (width, height) = Window.size()
+  vec2(F32(max(width, 1)), F32(max(height, 1)))
 }
 
 // A long, narrow window shows ocean beyond the edge of the map.
