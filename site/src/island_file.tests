@@ -1,4 +1,5 @@
 import shading { vec2 }
+import ./known { green_island_coasts, restless_coasts, small_island_coasts }
 import ./rules/column { centimeter }
 import ./rules/grid
 import ./rules/island { ticks_per_second }
@@ -37,7 +38,7 @@ test "lava that was saved molten sets in the same year, and leaves the same coas
     if world.island.terrain.tally().lava > 0 { molten_until = world.island.year }
   }
 
-  expect (molten_until, areas(world)) == (81, [322, 93, 19, 1])
+  expect (molten_until, areas(world)) == (81, small_island_coasts)
 }
 
 test "a volcano that's saved while it erupts by itself, and while it rests, has the same ten coasts" {
@@ -52,7 +53,7 @@ test "a volcano that's saved while it erupts by itself, and while it rests, has 
     world = World.of(snapshot.island, snapshot.vent)
   }
 
-  expect areas(world) == [1413, 1162, 962, 1508, 2167, 1856, 1646, 1457, 1304, 1170]
+  expect areas(world) == restless_coasts
 }
 
 test "an island that's opened in the year 250 has its plants, and goes on to the same coasts" {
@@ -60,9 +61,9 @@ test "an island that's opened in the year 250 has its plants, and goes on to the
   saved = built(20, 250)
   var world = after_a_break(saved, Input {})
   has_same_plants = world.island.ages == saved.island.ages
-  expect has_same_plants and areas(world) == [1243, 991]
+  expect has_same_plants and areas(world) == green_island_coasts[..2]
   while world.island.year < 400 { world.tick(Input {}) }
-  expect areas(world) == [1243, 991, 801, 645]
+  expect areas(world) == green_island_coasts
 }
 
 test "a press is saved as let go, and a tap that no tick has seen still counts" {

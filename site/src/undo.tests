@@ -1,6 +1,7 @@
 import shading { vec2 }
 import tasks
 import ./island_file { areas, built }
+import ./known { green_island_coasts, restless_coasts }
 import ./world { World }
 
 const tap = Input { pointer: vec2(80, 60), is_pressed: true, is_new_press: true }
@@ -33,7 +34,7 @@ test "an island that a tap buried gets its plants back, and goes on to the coast
   is_same = world.island == green.island and world.vent == green.vent
   expect is_same and undo.year() is none and undo.take_back() is none
   while world.island.year < 400 { world.tick(Input {}) }
-  expect areas(world) == [1243, 991, 801, 645]
+  expect areas(world) == green_island_coasts
 }
 
 test "a volcano whose own eruption was cut short by a tap goes on with it" {
@@ -47,7 +48,7 @@ test "a volcano whose own eruption was cut short by a tap goes on with it" {
 
   world = World.of(snapshot.island, snapshot.vent)
   while world.island.year < 300 { world.tick(restless) }
-  expect areas(world) == [1413, 1162, 962]
+  expect areas(world) == restless_coasts[..3]
 }
 
 test "a second with nothing held ends an eruption, and no less does" {

@@ -1,4 +1,5 @@
 import shading { vec2 }
+import ./known { green_island_coasts, restless_coasts, small_island_coasts }
 import ./rules/column
 import ./rules/island { ticks_per_second }
 
@@ -27,12 +28,12 @@ fn history(seconds: Int, is_hurried: fn(Int) -> Bool) -> (Int, List<Int>) {
 test "an island has the same history whether or not the years are hurried" {
   set_time_limit(2m)
   is_hurried = each(false, true)
-  expect history(8, _ => is_hurried) == (81, [322, 93, 19, 1])
+  expect history(8, _ => is_hurried) == (81, small_island_coasts)
 }
 
 test "turning hurrying on and off every second doesn't change an island's history" {
   set_time_limit(2m)
-  expect history(20, ticks => ticks / ticks_per_second % 2 == 0) == (117, [1243, 991, 801, 645])
+  expect history(20, ticks => ticks / ticks_per_second % 2 == 0) == (117, green_island_coasts)
 }
 
 test "a volcano that's left to itself has the same ten coasts, hurried or not" {
@@ -40,8 +41,7 @@ test "a volcano that's left to itself has the same ten coasts, hurried or not" {
   var hurried = World(), unhurried = World()
   while hurried.island.year < 1000 { play(edit hurried, Input { is_restless: true }, true) }
   while unhurried.island.year < 1000 { play(edit unhurried, Input { is_restless: true }, false) }
-  expect hurried.island.coasts.map(charted => charted.land)
-    == [1413, 1162, 962, 1508, 2167, 1856, 1646, 1457, 1304, 1170]
+  expect hurried.island.coasts.map(charted => charted.land) == restless_coasts
   expect hurried.island.coasts == unhurried.island.coasts
 }
 
