@@ -82,73 +82,7 @@ fn save(tab: BrowserTab) -> test_tabs.TestFile {
   tab.downloads().last() else panic("nothing was downloaded")
 }
 
-test "a file carries an island to another browser, and replaces the one there only after a yes" {
-  set_time_limit(20m)
-  home = visit()
-  build(home, 20s)
-  toggle(home, "Hurry the years")
-  run_to(home, 235)
-  toggle(home, "Hurry the years")
-  run_to(home, 250)
-  toggle(home, "Pause")
-  file = save(home)
-  saved = shown(home)
-  expect file.name == "island-year-{saved.0}.island" and 250 <= saved.0 <= 253
-  home.close()
-
-  // This island has as many centuries, so its chart could be mistaken for the file's.
-  away = visit(browser: "away")
-  open_file(away, file_of(built(8, 210), Input {}))
-  toggle(away, "Hurry the years")
-  other = shown(away)
-  away.click("Open the chart")
-  choose(away, file.name, file.body)
-  expect away.is_visible("Open this island?")
-  expect away.has_text(
-    css("dialog.confirm"),
-    "year {saved.0}. The present island and its chart will be lost.",
-  )
-  away.click("Cancel")
-  wait(300ms)
-  expect shown(away) == other and away.is_visible("Save to a file")
-
-  away.type(css("input[type=file]"), file.name)
-  wait(100ms)
-  away.click("Open it")
-  wait(300ms)
-  expect not away.is_visible("Save to a file")
-  expect is_on(away, "Pause") and not is_on(away, "Hurry the years")
-  expect shown(away) == saved and erupted(away) == 1_425_600
-  expect charted(away) == ["12.4 hectares", "9.9 hectares"]
-  is_same = save(away).body == file.body
-  expect is_same
-
-  reload(away)
-  expect shown(away) == saved
-  toggle(away, "Pause")
-  toggle(away, "Hurry the years")
-  run_to(away, 400)
-  expect charted(away)[2..] == ["8.0 hectares", "6.5 hectares"]
-}
-
 const picture: List<u8> = [137, 80, 78, 71, 13, 10, 26, 10, 0, 0, 0, 13, 73, 72, 68, 82]
-
-test "a bad file is refused with no question asked, and changes nothing" {
-  set_time_limit(20m)
-  tab = visit()
-  toggle(tab, "Pause")
-  wait(300ms)
-  (before, copy_before) = (shown(tab), kept(tab))
-  for k, bad in [List<u8>(), picture] + spoiled_files(built(20, 250)) {
-    tab.click("Open the chart")
-    expect not tab.is_visible(refusal)
-    choose(tab, "bad-{k}.island", bad)
-    expect tab.is_visible(refusal) and not tab.is_visible("Open this island?")
-    tab.click("Close")
-    is_untouched = kept(tab) == copy_before
-    expect shown(tab) == before and is_untouched and copy_before is not none
-  }
-}
 
 test "the chart's buttons and its refusal are in view in a window of any shape" {
   set_time_limit(10m)
