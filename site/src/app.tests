@@ -624,23 +624,6 @@ fn faults_at(tab: BrowserTab, size: (Int, Int)) -> List<Text> {
     .map(((fault, _)) => "{size.0} by {size.1}: {fault}")
 }
 
-test "the longest hint keeps clear of the island and the panels, on a phone or a desk" {
-  set_time_limit(20m)
-  tab = open_sea()
-  tab.click("Hurry the years")
-  press(tab, 300.0, 200.0)
-  wait(8s)
-  tab.pointer_up()
-  wait(8s)
-  expect tab.texts(css(".hint")) == [longest_hint]
-  sizes = [(844, 390), (667, 375), (900, 560), (375, 667), (360, 360), (1280, 720)]
-  expect sizes.flat_map(size => faults_at(tab, size)) == []
-
-  tab.resize(844, 390)
-  expect tab.texts(css(".corner small")) == ["2 centuries"]
-  expect not tab.overflows_horizontally(css(".corner small"))
-}
-
 // Both sides of each width and height at which the styles change, and some between.
 const widths = [360, 420, 560, 561, 640, 720, 800, 801, 1000, 1001, 1200, 1201, 1920]
 const heights = [360, 480, 481, 1000]
@@ -666,56 +649,4 @@ pub fn expect_hint_fits(tab: BrowserTab, opening: Str) {
 
   expect faults == []
   tab.resize(600, 400)
-}
-
-test "every hint fits in a window of any shape, from 360 by 360 up" {
-  set_time_limit(40m)
-  tab = open_sea()
-  tab.click("Hurry the years")
-  expect_hint_fits(tab, "Press and hold")
-  tab.focus(css("#sea"))
-  tab.key_down("space")
-  expect_hint_fits(tab, "Water shatters")
-  expect_hint_fits(tab, "Drag to draw")
-  wait(4s)
-  tab.key_up("space")
-  expect_hint_fits(tab, "The waves take")
-  expect_hint_fits(tab, "Rock gives way")
-  expect_hint_fits(tab, "The sea has it all")
-  tab.click(button("Pause"))
-  expect_hint_fits(tab, "The years are paused")
-}
-
-test "no tooltip lies over a button or is cut off, however the buttons are arranged" {
-  set_time_limit(10m)
-  tab = open_sea()
-  tab.press_in(css("#sea"), "space")
-  labels = [
-    "Erupt by itself",
-    "See the heat",
-    "Hurry the years",
-    "Pause",
-    "Take back the eruption",
-    "Empty the sea",
-  ]
-
-  var faults = List<Text>()
-  for width in [360, 560, 561, 1280] {
-    for height in [360, 480, 481] {
-      tab.resize(width, height)
-      buttons = tab.bounding_boxes(css(".controls button, .corner"))
-      for label in labels {
-        tab.point_at(css("#sea"), 1.0, 1.0)
-        expect becomes_true(1s, () => not tab.is_visible(role(:tooltip)))
-        tab.hover(button(label))
-        expect becomes_true(1s, () => tab.texts(role(:tooltip)) == [label])
-        tip = tab.bounding_box(css(".floating-panel"))
-        if buttons.any(box => tip.overlaps(box)) or not is_within(tip, F64(width), F64(height)) {
-          faults.push("{width} by {height}: {label}")
-        }
-      }
-    }
-  }
-
-  expect faults == []
 }

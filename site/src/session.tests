@@ -84,49 +84,7 @@ fn save(tab: BrowserTab) -> test_tabs.TestFile {
 
 const picture: List<u8> = [137, 80, 78, 71, 13, 10, 26, 10, 0, 0, 0, 13, 73, 72, 68, 82]
 
-test "the chart's buttons and its refusal are in view in a window of any shape" {
-  set_time_limit(10m)
-  tab = visit()
-  toggle(tab, "Pause")
-  tab.click("Open the chart")
-  choose(tab, "picture.png", picture)
-  for width in [360, 560, 561, 844, 1280, 1920] {
-    for height in [360, 480, 481, 720, 1000] {
-      tab.resize(width, height)
-      frame = tab.bounding_box(css("dialog"))
-      boxes = tab.bounding_boxes(css("dialog .caption button, .files button, .files p"))
-      is_in_view = boxes.all(box => is_within(box, frame.x + frame.width, frame.y + frame.height))
-      expect (width, height, is_in_view) == (width, height, true)
-      expect is_within(frame, F64(width), F64(height))
-      expect boxes.all(box => boxes.count(other => box.overlaps(other)) == 1)
-    }
-  }
-}
-
 // ## Keeping
-
-test "a paused island is the same a minute later and after a reload, and goes on to the same coasts" {
-  set_time_limit(20m)
-  tab = visit()
-  build(tab, 8s)
-  run_to(tab, 40)
-  toggle(tab, "Pause")
-  paused = shown(tab)
-  expect paused.1[0] > 0
-  tab.set_frame_rate(1)
-  wait(1m)
-  expect shown(tab) == paused
-
-  tab.set_frame_rate(10)
-  reload(tab)
-  expect shown(tab) == paused and tab.texts(css(".hint")) == [paused_hint]
-  expect is_on(tab, "Pause") and not is_on(tab, "Erupt by itself")
-
-  toggle(tab, "Pause")
-  toggle(tab, "Hurry the years")
-  run_to(tab, 400)
-  expect charted(tab) == ["3.2 hectares", "9,300 m²", "1,900 m²", "100 m²"]
-}
 
 // Reloads a page that's running, and returns how many years it lost.
 fn years_lost(tab: BrowserTab) -> Int {
@@ -139,110 +97,7 @@ fn years_lost(tab: BrowserTab) -> Int {
   lost
 }
 
-test "a page that erupts by itself has the same ten coasts, though it's reloaded without a pause" {
-  set_time_limit(40m)
-  tab = visit()
-  run_to(tab, 12)
-
-  // Five seconds are 5 years of an eruption, or 148 hurried ones.
-  expect years_lost(tab) <= 5
-  run_to(tab, 250)
-  expect years_lost(tab) <= 148
-  run_to(tab, 1000)
-  areas = charted(tab).map(text => hectares(text))
-  expect areas == [14.1, 11.6, 9.6, 15.1, 21.7, 18.6, 16.5, 14.6, 13.0, 11.7]
-}
-
-test "a running world is kept within every five seconds, and when its tab is hidden" {
-  set_time_limit(10m)
-  tab = visit()
-  for _ in 0..3 {
-    before = kept(tab)
-    expect becomes_true(5s, () => kept(tab) != before)
-  }
-
-  // The press is still down, and counts as let go.
-  app.press(tab, 300.0, 200.0)
-  wait(1s)
-  total = erupted(tab)
-  tab.hide()
-  wait(100ms)
-  hidden = kept(tab) else panic("nothing was kept")
-  other = visit(browser: "other")
-  open_file(other, hidden)
-  expect total <= erupted(other) <= total + 18 * 1188
-  as_kept = erupted(other)
-  toggle(other, "Pause")
-  wait(1s)
-  expect erupted(other) == as_kept
-}
-
-test "a press that a pause ended stays ended after a reload, and a tap still counts" {
-  set_time_limit(10m)
-  tab = visit()
-  empty(tab)
-  wait(300ms)
-  tab.focus(css("#sea"))
-  tab.key_down("space")
-  wait(3s)
-  toggle(tab, "Pause")
-  wait(300ms)
-  reload(tab)
-  tab.key_up("space")
-  toggle(tab, "Pause")
-  wait(1s)
-  expect erupted(tab) == 213_840
-
-  toggle(tab, "Pause")
-  app.press(tab, 300.0, 200.0)
-  wait(1s)
-  tab.pointer_up()
-  wait(500ms)
-  expect erupted(tab) == 285_120 and not is_on(tab, "Pause")
-
-  // No tick comes between this tap and the pause.
-  tab.press_in(css("#sea"), "space")
-  toggle(tab, "Pause")
-  wait(300ms)
-  reload(tab)
-  expect erupted(tab) == 285_120
-  toggle(tab, "Pause")
-  wait(1s)
-  expect erupted(tab) == 285_120 + 15 * 1188
-}
-
-test "emptying the sea empties what's kept, and a choice that's made while paused is kept" {
-  set_time_limit(10m)
-  tab = visit()
-  open_file(tab, file_of(built(8, 110), Input {}))
-  toggle(tab, "Erupt by itself")
-  wait(100ms)
-  reload(tab)
-  expect is_on(tab, "Erupt by itself") and charted(tab).size == 1
-
-  empty(tab)
-  wait(1s)
-  reload(tab)
-  expect erupted(tab) == 0 and charted(tab) == [] and not is_on(tab, "Erupt by itself")
-}
-
 // ## When keeping fails
-
-test "a kept copy that would be refused as a file gives a first visit, and goes on saying so" {
-  set_time_limit(20m)
-  tab = visit()
-  first_visit = shown(tab)
-  for spoiled in spoiled_files(built(20, 250)) {
-    come_back_to(tab, spoiled)
-    expect tab.texts(css(".hint")) == [unreadable] and shown(tab) == first_visit
-    expect is_on(tab, "Erupt by itself") and not is_on(tab, "Pause")
-  }
-
-  toggle(tab, "Pause")
-  app.expect_hint_fits(tab, unreadable)
-  wait(15s)
-  expect tab.texts(css(".hint")) == [unreadable]
-}
 
 fn green_file() -> List<u8> { file_of(built(20, 250), Input {}) }
 
@@ -255,74 +110,6 @@ fn come_back_to(tab: BrowserTab, contents: [u8]) {
 
 fn is_left_alone(tab: BrowserTab, contents: List<u8>) -> Bool {
   kept(tab) == contents and tab.texts(css(".hint")) == [unreadable]
-}
-
-test "a kept copy that can't be read stays as it is, while the page plays and saves a file" {
-  set_time_limit(20m)
-  green = green_file()
-  tab = visit()
-  for spoiled in [later_version_of(green), green[..green.size / 2].list()] {
-    come_back_to(tab, spoiled)
-    for _ in 0..2 {
-      expect is_on(tab, "Erupt by itself") and erupted(tab) > 0
-      tab.set_frame_rate(1)
-      wait(1m)
-      tab.set_frame_rate(10)
-      wait(1s)
-      is_untouched = kept(tab) == spoiled
-      expect is_untouched
-
-      hold(tab, 2s)
-      take_back(tab)
-      tab.hide()
-      wait(100ms)
-      tab.show()
-      expect save(tab).name == "island-year-{year(tab)}.island"
-      tab.click(button("Empty the sea"))
-      tab.click("Cancel")
-      wait(1s)
-      expect is_left_alone(tab, spoiled)
-      reload(tab)
-    }
-  }
-}
-
-test "a yes to emptying the sea or opening a file replaces a copy that can't be read, at once" {
-  set_time_limit(20m)
-  green = green_file()
-  tab = visit()
-  for is_opening in [false, true] {
-    come_back_to(tab, later_version_of(green))
-    wait(4s)
-    expect tab.texts(role(:alert)) == [unreadable]
-    if is_opening { open_file(tab, green) } else { empty(tab) }
-    expect tab.texts(role(:alert)) == []
-    wait(1s)
-    reload(tab)
-    expect tab.texts(css(".hint")) == [paused_hint]
-    expect erupted(tab) == (if is_opening { 1_425_600 } else { 0 })
-    if is_opening { expect year(tab) == 250 }
-  }
-}
-
-test "a copy that can't be read outlasts a no to a file, a lost GPU, and a yes in an older tab" {
-  set_time_limit(20m)
-  first = visit()
-  come_back_to(first, picture)
-  first.click("Open the chart")
-  choose(first, "good.island", file_of(built(1, 0), Input {}))
-  first.click("Cancel")
-  choose(first, "picture.png", picture)
-  first.click("Close")
-  first.lose_gpu(missing_for: 1s)
-  wait(3s)
-  expect is_left_alone(first, picture)
-
-  second = visit()
-  expect becomes_true(5s, () => first.texts(role(:alert)) == [not_kept])
-  empty(first)
-  wait(5s)
-  expect is_left_alone(second, picture) and first.texts(role(:alert)) == [not_kept]
 }
 
 // Returns what was shown in about the year 150, which is the last that there was room for.
@@ -339,110 +126,6 @@ fn outrun_the_storage(tab: BrowserTab) -> (Int, List<Int>, Text?, List<Text>) {
   run_to(tab, 301)
   expect tab.texts(role(:alert)) == [not_kept]
   paused
-}
-
-test "with its storage full, the world plays on and can be saved, and the last good copy stays" {
-  set_time_limit(20m)
-  tab = visit()
-  paused = outrun_the_storage(tab)
-  app.expect_hint_fits(tab, not_kept)
-  file = save(tab)
-  reload(tab)
-  expect shown(tab) == paused
-  open_file(tab, file.body)
-  expect year(tab) > 300
-}
-
-test "once storage is freed the notice goes, and the later world is kept, even if it's paused" {
-  set_time_limit(20m)
-  tab = visit()
-  _ = outrun_the_storage(tab)
-  toggle(tab, "Pause")
-  wait(3s)
-  later = shown(tab)
-  tab.set_storage_full(false)
-  expect becomes_true(10s, () => not tab.is_visible(not_kept))
-  reload(tab)
-  expect shown(tab) == later
-}
-
-test "only the tab that was opened last does the keeping, until an older one is reloaded" {
-  set_time_limit(20m)
-  first = visit()
-  toggle(first, "Pause")
-  paused = shown(first)
-  first.hide()
-  second = visit()
-  expect shown(second) == paused and is_on(second, "Pause")
-
-  first.show()
-  expect becomes_true(5s, () => first.is_visible(not_kept))
-  expect not second.is_visible(not_kept)
-  before = kept(second)
-  empty(first)
-  wait(5s)
-  open_file(first, file_of(built(1, 0), Input {}))
-  reload(second)
-  expect shown(second) == paused
-
-  // It doesn't take over when the newer tab goes, or storage is cleared.
-  second.close()
-  first.store(:local, "newest-tab", none)
-  toggle(first, "Pause")
-  wait(5s)
-  is_untouched = kept(first) == before
-  expect is_untouched and first.is_visible(not_kept)
-
-  reload(first)
-  empty(first)
-  wait(1s)
-  reload(first)
-  expect erupted(first) == 0 and not first.is_visible(not_kept)
-}
-
-test "of tabs that all run at once, the newest is kept, even if it opened with no room to say so" {
-  set_time_limit(20m)
-  first = visit()
-  second = visit()
-  empty(second)
-  wait(300ms)
-  second.set_storage_full(true)
-  third = visit()
-  third.set_storage_full(true)
-  before = kept(third)
-
-  // Whatever the others do from now on, it mustn't be kept.
-  second.press_in(css("#sea"), "space")
-  wait(300ms)
-  for tab in [first, second, third] { tab.set_storage_full(false) }
-  toggle(second, "Pause")
-  wait(5s)
-  is_untouched = kept(third) == before
-  expect is_untouched and first.is_visible(not_kept) and second.is_visible(not_kept)
-
-  app.press(third, 300.0, 200.0)
-  wait(1s)
-  third.pointer_up()
-  toggle(third, "Pause")
-  wait(100ms)
-  newest = shown(third)
-  reload(first)
-  expect shown(first) == newest
-}
-
-test "a world with 1,000 centuries is opened, kept and saved whole" {
-  set_time_limit(20m)
-  tab = visit()
-  open_file(tab, aged_file(built(20, 100), 1000))
-  toggle(tab, "Pause")
-  toggle(tab, "Hurry the years")
-  run_to(tab, 100_101)
-  toggle(tab, "Pause")
-  wait(100ms)
-  paused = shown(tab)
-  reload(tab)
-  is_same = save(tab).body == kept(tab)
-  expect is_same and shown(tab) == paused and charted(tab).size == 1001
 }
 
 // ## Taking back an eruption

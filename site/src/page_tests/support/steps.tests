@@ -1,10 +1,10 @@
 // What a page test can do to the page. Pointing and pressing are in hands.tests.
-import test_tabs { BrowserTab, TestFile, becomes_true, css, open_blank_tab, wait }
+import test_tabs { BrowserTab, TestFile, becomes_true, css, open_blank_tab, role, wait }
 import ../../island_file { built, file_of }
 import ../../known { green_island_erupted }
 import ../../vent { Input }
 import ./hands { press }
-import ./shown { button, can_take_back, erupted, is_on, not_kept, year }
+import ./shown { Panels, button, can_take_back, erupted, is_on, not_kept, shown, year }
 
 // ## Visiting
 
@@ -26,7 +26,7 @@ pub fn visit(browser: Str = "tab", window: (Int, Int) = usual_window) -> Browser
 pub fn visit_empty_sea(window: (Int, Int) = usual_window) -> BrowserTab {
   tab = visit(window: window)
   empty(tab)
-  wait(300ms)
+  wait(400ms)
   tab
 }
 
@@ -147,4 +147,20 @@ pub fn come_back_to(tab: BrowserTab, contents: [u8]) {
 pub fn bring_up_a_notice(tab: BrowserTab) {
   tab.set_storage_full(true)
   expect becomes_true(5s, () => tab.is_visible(not_kept))
+}
+
+// Returns what was shown in about the year 150, which is the last that there was room for.
+pub fn outrun_the_storage(tab: BrowserTab) -> Panels {
+  open_file(tab, file_of(built(8, 145), Input {}))
+  toggle(tab, "Pause")
+  run_to(tab, 150)
+  toggle(tab, "Pause")
+  wait(100ms)
+  paused = shown(tab)
+  tab.set_storage_full(true)
+  toggle(tab, "Pause")
+  toggle(tab, "Hurry the years")
+  run_to(tab, 301)
+  expect tab.texts(role(:alert)) == [not_kept]
+  paused
 }
