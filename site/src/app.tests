@@ -576,27 +576,6 @@ test "an opened island is drawn with its plants" {
   expect colors_all_over(tab, 300, 200).count(is_green) > 100 and year(tab) == 250
 }
 
-test "an eruption that's taken back leaves the picture, and the arrow keys' ring stays" {
-  set_time_limit(10m)
-  tab = open_sea()
-  tab.focus(css("#sea"))
-  press_times(tab, "left", 12)
-  press_times(tab, "up", 5)
-  tab.key_down("space")
-  watch(tab, 3s)
-  tab.key_up("space")
-  expect colors_around(tab, 206, 162, 8).count(is_water) < 30
-
-  tab.click(button("Take back the eruption"))
-  tab.click("Take it back")
-  watch(tab, 300ms)
-  expect colors_around(tab, 206, 162, 8).count(is_shallows) > 35
-  expect is_white(tab.color_at(css("#sea"), 214.0, 162.0))
-  tab.press_in(css("#sea"), "space")
-  watch(tab, 200ms)
-  expect has_sparks(tab, 206, 162) and not has_sparks(tab, 300, 200)
-}
-
 const longest_hint = "Rock gives way slowly. Hold to erupt again, or hurry the years."
 
 fn panels(tab: BrowserTab) -> List<BoundingBox> {

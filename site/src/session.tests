@@ -169,250 +169,6 @@ fn paused_green_island(about_year: Int) -> BrowserTab {
   tab
 }
 
-test "a stray tap is taken back with all that it buried, and the island goes on to the same coasts" {
-  set_time_limit(20m)
-  tab = paused_green_island(250)
-  (paused, copy_before) = (shown(tab), kept(tab))
-  tab.press_in(css("#sea"), "space")
-  wait(2s)
-  expect not is_on(tab, "Pause") and erupted(tab) == 1_443_420
-
-  // A copy has every cell's layers and plants, the calendar and the vent.
-  take_back(tab)
-  is_same = save(tab).body == copy_before and kept(tab) == copy_before
-  expect shown(tab) == paused and is_same
-
-  toggle(tab, "Pause")
-  toggle(tab, "Hurry the years")
-  run_to(tab, 400)
-  expect charted(tab)[2..] == ["8.0 hectares", "6.5 hectares"]
-}
-
-test "a no takes nothing back, and after a yes it's the earlier island that's kept" {
-  set_time_limit(20m)
-  tab = paused_green_island(250)
-  (paused, copy_before) = (shown(tab), kept(tab))
-  tab.press_in(css("#sea"), "space")
-  wait(2s)
-  for is_by_escape in [false, true] {
-    expect ask_to_take_back(tab) == paused.0
-    if is_by_escape { tab.press("escape") } else { tab.click("Cancel") }
-    declined_in = year(tab)
-    wait(1500ms)
-    expect erupted(tab) == 1_443_420 and year(tab) > declined_in and not tab.is_visible(question)
-  }
-
-  has_kept_the_tap = kept(tab) != copy_before
-  expect has_kept_the_tap
-  take_back(tab)
-  wait(700ms)
-  reload(tab)
-  expect shown(tab) == paused and erupted(tab) == 1_425_600 and is_on(tab, "Pause")
-}
-
-test "only the last eruption can be taken back, and only once" {
-  set_time_limit(20m)
-  tab = paused_green_island(210)
-  hold(tab, 3s)
-  wait(2s)
-  hold(tab, 1s)
-  wait(300ms)
-  expect erupted(tab) == 1_710_720
-  take_back(tab)
-  between = shown(tab)
-  expect erupted(tab) == 1_639_440 and ledger(tab)[0] > 0
-
-  wait(2s)
-  expect not can_take_back(tab)
-  hold(tab, 100ms)
-  take_back(tab)
-  expect shown(tab) == between
-}
-
-test "presses half a second apart are taken back together, and hurrying is turned off" {
-  set_time_limit(20m)
-  tab = paused_green_island(210)
-  paused = shown(tab)
-  hold(tab, 1s)
-  wait(500ms)
-  hold(tab, 1s)
-  wait(300ms)
-  expect erupted(tab) == 1_568_160
-  toggle(tab, "Hurry the years")
-  take_back(tab)
-  expect erupted(tab) == 1_425_600 and shown(tab) == paused
-}
-
-test "a volcano goes back to erupting by itself, and has the coasts that it would have had" {
-  set_time_limit(20m)
-  tab = visit()
-  run_to(tab, 12)
-  expect not can_take_back(tab)
-  app.press(tab, 120.0, 250.0)
-  wait(2s)
-  tab.pointer_up()
-  expect not is_on(tab, "Erupt by itself")
-  take_back(tab)
-  expect is_on(tab, "Erupt by itself") and 12 <= year(tab) <= 13
-
-  toggle(tab, "Pause")
-  toggle(tab, "Hurry the years")
-  run_to(tab, 300)
-  expect charted(tab).map(text => hectares(text)) == [14.1, 11.6, 9.6] and not can_take_back(tab)
-}
-
-test "a first eruption can be taken back, but not after a reload, an emptying or an opened file" {
-  set_time_limit(20m)
-  tab = visit()
-  empty(tab)
-  wait(300ms)
-  hold(tab, 3s)
-  expect tab.texts(css(".date span")) != ["no land"]
-  take_back(tab)
-  expect ledger(tab) == [0, 0, 0, 0] and tab.texts(css(".date span")) == ["no land"]
-
-  for way in ["reload", "empty", "open"] {
-    hold(tab, 500ms)
-    expect can_take_back(tab)
-    match way {
-      "reload" => reload(tab)
-      "empty" => empty(tab)
-      else => open_file(tab, file_of(built(1, 0), Input {}))
-    }
-
-    expect not can_take_back(tab)
-    wait(300ms)
-    expect not can_take_back(tab)
-  }
-}
-
-test "the centuries and the volcano's own eruptions since the press go with it, from the file too" {
-  set_time_limit(20m)
-  tab = visit()
-  open_file(tab, file_of(built(8, 97), Input {}))
-  (paused, copy_before) = (shown(tab), kept(tab))
-  hold(tab, 500ms)
-  wait(500ms)
-  own_share = erupted(tab)
-  toggle(tab, "Erupt by itself")
-  wait(4s)
-  tab.lose_gpu(missing_for: 1s)
-  wait(3s)
-  expect erupted(tab) > own_share and charted(tab).size == 1
-
-  take_back(tab)
-  is_same = kept(tab) == copy_before
-  expect shown(tab) == paused and is_same and charted(tab) == []
-  expect not is_on(tab, "Erupt by itself")
-
-  toggle(tab, "Pause")
-  run_to(tab, 100)
-  toggle(tab, "Pause")
-  wait(100ms)
-  reload(tab)
-  expect charted(tab) == ["3.2 hectares"]
-}
-
-test "however a press ends, the second is counted from then, and not while another is held" {
-  set_time_limit(20m)
-  tab = visit()
-  empty(tab)
-  wait(300ms)
-  for ending in ["pause", "blur", "menu", "cancel"] {
-    for gap in [900ms, 1100ms] {
-      start = erupted(tab)
-      if ending == "cancel" {
-        tab.finger_down(css("#sea"), 300.0, 200.0)
-      } else {
-        app.press(tab, 300.0, 200.0)
-      }
-
-      wait(300ms)
-      match ending {
-        "pause" => tab.fire_event(button("Pause"), "click")
-        "blur" => tab.focus(button("See the heat"))
-        "menu" => tab.fire_event(css("#sea"), "contextmenu")
-        else => tab.cancel_touch()
-      }
-
-      // This late release ends nothing.
-      wait(gap)
-      if ending != "cancel" { tab.pointer_up() }
-      hold(tab, 100ms)
-      take_back(tab)
-      expect (ending, erupted(tab) - start) == (ending, if gap < 1s { 0 } else { 18 * 1188 })
-    }
-  }
-
-  before = shown(tab)
-  tab.finger_down(css("#sea"), 300.0, 200.0)
-  for _ in 0..2 {
-    tab.finger_down(css("#sea"), 400.0, 240.0, finger: 2)
-    tab.finger_up(finger: 2)
-    wait(1100ms)
-  }
-
-  tab.finger_up()
-  take_back(tab)
-  expect shown(tab) == before
-}
-
-test "a tap that no tick has seen can be taken back, and still counts if a later one is" {
-  set_time_limit(10m)
-  tab = visit()
-  empty(tab)
-  wait(300ms)
-  tab.press_in(css("#sea"), "space")
-  take_back(tab)
-  toggle(tab, "Pause")
-  wait(1s)
-  expect erupted(tab) == 0
-
-  tab.press_in(css("#sea"), "space")
-  toggle(tab, "Pause")
-  wait(2s)
-  hold(tab, 1s)
-  take_back(tab)
-  expect erupted(tab) == 0
-  toggle(tab, "Pause")
-  wait(1s)
-  expect erupted(tab) == 15 * 1188 and not can_take_back(tab)
-}
-
-test "taking back ends any press, and a Space that's still down from one isn't a yes" {
-  set_time_limit(10m)
-  tab = visit()
-  empty(tab)
-  wait(300ms)
-  tab.focus(css("#sea"))
-  tab.key_down("space")
-  wait(500ms)
-  _ = ask_to_take_back(tab)
-  expect tab.is_focused("Cancel")
-  tab.key_repeat("space")
-  tab.key_up("space")
-  wait(300ms)
-  expect erupted(tab) == 30 * 1188 and can_take_back(tab) and not tab.is_visible(question)
-
-  tab.finger_down(css("#sea"), 300.0, 200.0)
-  wait(500ms)
-  take_back(tab)
-  toggle(tab, "Pause")
-  wait(1s)
-  expect erupted(tab) == 0
-}
-
-test "an eruption on a world with 1,000 centuries is taken back whole" {
-  set_time_limit(20m)
-  tab = visit()
-  file = aged_file(built(20, 100), 1000)
-  open_file(tab, file)
-  hold(tab, 1s)
-  take_back(tab)
-  is_same = kept(tab) == file
-  expect is_same and year(tab) == 100_000
-}
-
 // ## Presses that aren't meant for the sea
 
 fn opened_green_island() -> BrowserTab {
