@@ -4,6 +4,7 @@ import test_tabs { BrowserTab, css, role }
 pub const paused_hint = "The years are paused. Hold to erupt, or turn off Pause."
 pub const not_kept = "This island isn't being kept. Save it to a file from the chart."
 pub const unreadable = "The kept island couldn't be read. Nothing is kept until you empty the sea."
+pub const no_gpu = "This page needs WebGPU."
 
 // A button's tooltip has the same words as the button.
 pub fn button(name: Str) -> Text { role(:button, name) }
@@ -44,11 +45,6 @@ pub fn shown(tab: BrowserTab) -> Panels {
     coast: tab.attribute(css(".corner .land"), "d"),
     outlines: tab.texts(css(".corner .year")),
   }
-}
-
-// All that a press can change.
-pub fn state_of(tab: BrowserTab) -> (Int, Bool, List<Str>) {
-  (erupted(tab), can_take_back(tab), switches_on(tab))
 }
 
 pub fn kept(tab: BrowserTab) -> List<u8>? { tab.stored_file("island")?.body }
