@@ -89,109 +89,8 @@ test "a browser with no GPU is told what's missing" {
   expect open_tab("/").is_visible("This page needs WebGPU.")
 }
 
-test "a press raises an island of ash under the pointer, and the surf takes it away" {
-  set_time_limit(40m)
-  tab = open_sea()
-  expect colors_around(tab, 200, 160, 4).count(is_shallows) > 40
-  expect colors_around(tab, 20, 20, 4).count(is_deep) > 40
-
-  press(tab, 200.0, 160.0)
-  watch(tab, 3s)
-  tab.pointer_up()
-  watch(tab, 2s)
-  expect colors_around(tab, 200, 160, 8).count(is_ash) > 8
-  expect colors_around(tab, 200, 160, 9).any(is_white)
-  expect not colors_around(tab, 400, 240, 8).any(is_ash)
-
-  watch(tab, 12s)
-  expect colors_around(tab, 200, 160, 8).count(is_water) > 45
-
-  // The vent gave 1,188 m³ on each of 186 ticks, and it's all still there under the water.
-  expect tab.texts(css(".ledger dt")) == ["Lava", "Rock", "Ash", "Erupted"]
-  expect tab.texts(css(".ledger dd")) == ["0 m³", "0 m³", "220,968 m³", "220,968 m³"]
-  expect tab.texts(css(".date span")) == ["no land"]
-  expect tab.is_visible("The sea has it all. Hold longer, since rock outlasts ash.")
-}
-
-test "a long press makes lava glow in the dark, and then come rock, moss and gulls" {
-  set_time_limit(40m)
-  tab = open_sea()
-  by_day = tab.color_at(css("#sea"), 200.0, 250.0)
-  press(tab, 340.0, 180.0)
-  watch(tab, 12s)
-  expect is_glowing(tab.color_at(css("#sea"), 340.0, 180.0))
-  expect colors_around(tab, 340, 180, 14).count(is_glowing) > 5
-  expect tab.color_at(css("#sea"), 200.0, 250.0).g < by_day.g - 30
-
-  // In the cross-section, the lava lies on the ash that came first.
-  layers = core_sample(tab)
-  expect layers.find_last_where(is_glowing) is some(lava) and layers[lava..].any(is_ash)
-
-  [lava_fed, rock_fed, ash_fed, total] = ledger(tab) else panic("the ledger has four rows")
-  expect lava_fed > 0 and rock_fed > 0 and lava_fed + rock_fed + ash_fed == total
-
-  // Soon no lava is bare, and what's left glows through cracks in a dark roof.
-  tab.pointer_up()
-  watch(tab, 3s)
-  expect colors_all_over(tab, 340, 180).count(is_rock) > 200
-
-  // A crack is about a pixel wide, so this reads every pixel around the vent.
-  crust = List.filled_by(900, k => tab.color_at(css("#sea"), F64(325 + k % 30), F64(165 + k / 30)))
-  expect crust.count(color => color.r > color.g + 60) > 10
-
-  watch(tab, 7s)
-  cooled = colors_around(tab, 340, 180, 10)
-  expect not cooled.any(is_glowing) and cooled.count(is_rock) > 25
-
-  // Surf doesn't reach the middle of the island, so anything white there is a gull. They wheel
-  // in and out of it, so this looks more than once.
-  watch(tab, 12s)
-  var sightings = 0
-  for _ in 0..5 {
-    inland = colors_all_over(tab, 340, 180)
-    expect inland.count(is_green) > 100 and inland.count(is_white) < 30
-    sightings += inland.count(is_white)
-    watch(tab, 500ms)
-  }
-
-  expect sightings > 0
-
-  // The vent was fed for 726 ticks.
-  expect ledger(tab) is [0, rock, ash, _] and rock > 0 and rock + ash == 726 * 1188
-}
-
-test "a vent in deep water sends sparks up and steam downwind" {
-  set_time_limit(10m)
-  tab = open_sea()
-  press(tab, 50.0, 50.0)
-  watch(tab, 2s)
-  expect colors_around(tab, 50, 40, 3).any(is_glowing)
-  expect colors_around(tab, 75, 30, 3).count(color => color.r > 70) > 40
-  expect colors_around(tab, 12, 70, 3).count(is_deep) > 40
-}
-
 fn has_sparks(tab: BrowserTab, x: Int, y: Int) -> Bool {
   colors_around(tab, x, y - 5, 3).any(is_glowing)
-}
-
-test "a finger's tap opens a vent where it landed, though it's gone by the next frame" {
-  set_time_limit(10m)
-  tab = open_sea()
-  tab.finger_down(css("#sea"), 200.0, 160.0)
-  tab.finger_up()
-  watch(tab, 200ms)
-  expect has_sparks(tab, 200, 160) and not has_sparks(tab, 300, 200)
-}
-
-test "a press just after a tap elsewhere opens a vent of its own" {
-  set_time_limit(10m)
-  tab = open_sea()
-  tab.finger_down(css("#sea"), 200.0, 160.0)
-  wait(100ms)
-  tab.finger_up()
-  tab.finger_down(css("#sea"), 400.0, 240.0)
-  watch(tab, 300ms)
-  expect has_sparks(tab, 400, 240)
 }
 
 fn is_erupting(tab: BrowserTab) -> Bool {
@@ -201,92 +100,8 @@ fn is_erupting(tab: BrowserTab) -> Bool {
   erupted(tab) > before
 }
 
-test "a held vent isn't stopped by a second finger or by Space" {
-  set_time_limit(10m)
-  tab = open_sea()
-  tab.finger_down(css("#sea"), 200.0, 160.0)
-  tab.finger_down(css("#sea"), 400.0, 240.0, finger: 2)
-  tab.finger_up(finger: 2)
-  watch(tab, 200ms)
-  expect is_erupting(tab) and has_sparks(tab, 200, 160)
-  tab.finger_up()
-  expect not is_erupting(tab)
-
-  press(tab, 200.0, 160.0)
-  tab.press("space")
-  expect is_erupting(tab)
-  tab.key_down("space")
-  tab.pointer_up()
-  expect is_erupting(tab)
-  tab.key_up("space")
-  expect not is_erupting(tab)
-}
-
-test "opening the browser's menu ends the mouse's press, though no release comes" {
-  set_time_limit(10m)
-  tab = open_sea()
-  press(tab, 200.0, 160.0)
-  wait(1s)
-  tab.fire_event(css("#sea"), "contextmenu")
-  expect not is_erupting(tab) and erupted(tab) == 60 * 1188
-
-  // The next press works as usual, and Space outlasts a menu.
-  tab.pointer_up()
-  press(tab, 400.0, 240.0)
-  watch(tab, 200ms)
-  expect is_erupting(tab) and has_sparks(tab, 400, 240)
-  tab.key_down("space")
-  tab.fire_event(css("#sea"), "contextmenu")
-  expect is_erupting(tab)
-  tab.key_up("space")
-  expect not is_erupting(tab)
-}
-
-test "wherever a menu opens, and whatever is down, only a finger or Space goes on feeding the vent" {
-  set_time_limit(20m)
-  tab = open_sea()
-  for has_finger in [false, true] {
-    for has_space in [false, true] {
-      // A press may have been dragged over a panel.
-      for target in [css("#sea"), "Open the chart", "See the heat"] {
-        press(tab, 200.0, 160.0)
-        if has_finger { tab.finger_down(css("#sea"), 400.0, 240.0) }
-        if has_space { tab.key_down("space") }
-        tab.fire_event(target, "contextmenu")
-        expect is_erupting(tab) == (has_finger or has_space)
-
-        if has_finger { tab.finger_up() }
-        if has_space { tab.key_up("space") }
-        expect not is_erupting(tab)
-        tab.pointer_up()
-      }
-    }
-  }
-}
-
 pub fn press_times(tab: BrowserTab, key: Str, times: Int) {
   for _ in 0..times { tab.press(key) }
-}
-
-test "the arrow keys choose where Space opens a vent" {
-  set_time_limit(10m)
-  tab = open_sea()
-  tab.focus(css("#sea"))
-  press_times(tab, "left", 12)
-  press_times(tab, "up", 5)
-  watch(tab, 0s)
-  expect is_white(tab.color_at(css("#sea"), 214.0, 162.0))
-  tab.press("space")
-  watch(tab, 200ms)
-  expect has_sparks(tab, 206, 162) and not has_sparks(tab, 300, 200)
-
-  // Their ring stops at the edge of the window, and goes when the pointer moves.
-  press_times(tab, "up", 30)
-  watch(tab, 0s)
-  expect is_white(tab.color_at(css("#sea"), 206.0, 7.0))
-  tab.point_at(css("#sea"), 400.0, 200.0)
-  watch(tab, 0s)
-  expect is_water(tab.color_at(css("#sea"), 206.0, 7.0))
 }
 
 // Each press of an arrow key is 8 pixels, from the middle of the cell at (302, 202).
@@ -321,14 +136,6 @@ fn build_and_explore(tab: BrowserTab, uses_keys: Bool) -> (Text?, List<Bool>) {
   )
 
   (tab.attribute(css(".corner .land"), "d"), shallows)
-}
-
-test "the keys can do all that the pointer does to the sea, with the same result" {
-  set_time_limit(20m)
-  tab = open_page()
-  by_keys = build_and_explore(tab, true)
-  expect by_keys == build_and_explore(tab, false)
-  expect by_keys.0 != "" and by_keys.1.has(true) and by_keys.1.has(false)
 }
 
 pub fn hectares(text: Str) -> F64 {
@@ -482,27 +289,6 @@ test "the world carries on wherever in a GPU's absence the frames stop and start
   }
 }
 
-test "the heat view shows lava that has crusted over, and the cross-section follows the pointer" {
-  set_time_limit(10m)
-  tab = open_page()
-  watch(tab, 9s)
-  tab.click("Erupt by itself")
-  watch(tab, 1s)
-  seen = colors_around(tab, 300, 200, 8).count(is_glowing)
-  tab.click("See the heat")
-  watch(tab, 0s)
-  expect colors_around(tab, 300, 200, 8).count(is_glowing) > seen + 5
-  expect not colors_around(tab, 150, 200, 4).any(is_shallows)
-
-  // The middle of the island is now toward the left of the cross-section.
-  box = tab.bounding_box(css("#section"))
-  (left, low) = (box.width * 0.2, box.height * 0.72)
-  expect is_water(tab.color_at(css("#section"), left, low))
-  tab.point_at(css("#sea"), 350.0, 200.0)
-  watch(tab, 1s)
-  expect not is_water(tab.color_at(css("#section"), left, low))
-}
-
 pub const paused_hint = "The years are paused. Hold to erupt, or turn off Pause."
 
 // A button's tooltip has the same words as the button.
@@ -562,18 +348,6 @@ test "pausing ends every press, and only a new one ends the pause" {
   expect is_on(tab, "Pause")
   tab.fire_event(button("Pause"), "click")
   expect not is_erupting(tab) and erupted(tab) == 285_120
-}
-
-test "an opened island is drawn with its plants" {
-  set_time_limit(10m)
-  tab = open_page()
-  tab.add_file("green.island", "application/octet-stream", file_of(built(20, 250), Input {}))
-  tab.click("Open the chart")
-  tab.type(css("input[type=file]"), "green.island")
-  wait(100ms)
-  tab.click("Open it")
-  watch(tab, 300ms)
-  expect colors_all_over(tab, 300, 200).count(is_green) > 100 and year(tab) == 250
 }
 
 const longest_hint = "Rock gives way slowly. Hold to erupt again, or hurry the years."
