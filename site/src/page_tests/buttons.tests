@@ -3,8 +3,11 @@ import test_tabs { css, wait }
 import ../known { restless_hectares }
 import ./support/hands { press, put_down }
 import ./support/pixels { colors_around, is_ash, is_shallows, is_water, section_color, watch }
-import ./support/shown { button, erupted, hectares, is_on, ledger, paused_hint, year }
-import ./support/steps { charted, empty, is_erupting, run_to, toggle, visit, visit_empty_sea }
+import ./support/shown { button, erupted, hectares, is_on, ledger, paused_hint, switches_on, year }
+import ./support/steps {
+  charted, empty, green_file, is_as_opened, is_erupting, open_file, reload, run_to, take_back,
+  toggle, visit, visit_empty_sea, visit_green_island,
+}
 
 with test_tabs
 
@@ -121,4 +124,25 @@ test "pausing ends every press, and only a new one ends the pause" {
   expect is_on(tab, "Pause")
   tab.fire_event(button("Pause"), "click")
   expect not is_erupting(tab) and erupted(tab) == 285_120
+}
+
+test "only the heat view outlasts a change of world, and no other button ends a pause" {
+  set_time_limit(20m)
+  tab = visit_green_island(window: (900, 600))
+  toggle(tab, "See the heat")
+  press(tab)
+  take_back(tab)
+  expect switches_on(tab) == ["See the heat", "Pause"]
+  open_file(tab, green_file())
+  expect switches_on(tab) == ["See the heat", "Pause"]
+
+  toggle(tab, "Hurry the years")
+  toggle(tab, "Erupt by itself")
+  wait(2s)
+  expect switches_on(tab).size == 4 and is_as_opened(tab)
+  empty(tab)
+  expect switches_on(tab) == ["See the heat"]
+  wait(1s)
+  reload(tab)
+  expect switches_on(tab) == ["Pause"]
 }

@@ -1,9 +1,9 @@
 // The chart of each century's coast.
-import test_tabs { css }
+import test_tabs { BrowserTab, css }
 import ./support/hands { put_down }
 import ./support/pixels { watch }
 import ./support/shown { hectares }
-import ./support/steps { visit_empty_sea }
+import ./support/steps { visit_empty_sea, visit_green_island }
 
 with test_tabs
 
@@ -29,4 +29,28 @@ test "the chart keeps each century's coast as the island dwindles" {
   tab.click(css(".centuries button", showing: "Year 100"))
   expect tab.attribute(css(".atlas .land"), "d") == first
   expect tab.texts(css(".atlas .year")) == ["100"]
+}
+
+fn centuries(first: Int, last: Int) -> List<Text> {
+  List.filled_by((last - first) / 100 + 1, k => "{first + k * 100}")
+}
+
+fn chosen(tab: BrowserTab) -> List<Text> { tab.texts(css(".centuries [aria-pressed=true] b")) }
+
+test "the chart outlines the latest centuries that had land, and always opens on today" {
+  set_time_limit(20m)
+  tab = visit_green_island(year: 1500, window: (1280, 720))
+  expect tab.texts(css(".corner small")) == ["15 centuries"]
+  expect tab.texts(css(".corner .year")) == centuries(800, 1300)
+
+  tab.click("Open the chart")
+  expect tab.texts(css(".atlas .year")) == centuries(200, 1300)
+  expect tab.texts(css(".centuries b"))[..4] == ["Today", "Year 1500", "Year 1400", "Year 1300"]
+  expect tab.texts(css(".centuries small"))[..4] == ["no land", "no land", "no land", "600 m²"]
+
+  tab.click(css(".centuries button", showing: "Year 1200"))
+  expect tab.texts(css(".atlas .year")) == centuries(100, 1200) and chosen(tab) == ["Year 1200"]
+  tab.click("Close")
+  tab.click("Open the chart")
+  expect chosen(tab) == ["Today"]
 }

@@ -3,9 +3,9 @@ import test_tabs { css, wait }
 import ../island_file { built, file_of, spoiled_files }
 import ../known { green_island_erupted }
 import ../vent { Input }
-import ./support/shown { erupted, is_on, kept, shown }
+import ./support/shown { erupted, is_on, kept, shown, switches_on, year }
 import ./support/steps {
-  build, charted, choose, open_file, picture, reload, run_to, save, toggle, visit,
+  build, charted, choose, is_erupting, open_file, picture, reload, run_to, save, toggle, visit,
 }
 
 with test_tabs
@@ -76,4 +76,16 @@ test "a bad file is refused with no question asked, and changes nothing" {
     is_untouched = kept(tab) == copy_before
     expect shown(tab) == before and is_untouched and copy_before is not none
   }
+}
+
+test "saving doesn't pause a first visit, and its file opens paused and erupting by itself" {
+  set_time_limit(10m)
+  tab = visit(window: (900, 600))
+  run_to(tab, 5)
+  file = save(tab)
+  expect file.name == "island-year-5.island"
+  expect is_erupting(tab) and switches_on(tab) == ["Erupt by itself"]
+
+  open_file(tab, file.body)
+  expect year(tab) == 5 and switches_on(tab) == ["Erupt by itself", "Pause"]
 }

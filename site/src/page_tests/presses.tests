@@ -1,10 +1,15 @@
 // Feeding the vent with a mouse, fingers or the keys.
 import test_tabs { BrowserTab, css, wait }
-import ../known { erupted_per_tick }
+import ../island_file { built, file_of }
+import ../known { erupted_per_tap, erupted_per_tick, green_island_erupted }
+import ../vent { Input }
 import ./support/hands { Spot, middle_cell, move_the_ring, northwest, press, put_down, southeast }
 import ./support/pixels { has_sparks, is_water, is_white, section_color, watch }
-import ./support/shown { erupted }
-import ./support/steps { empty, is_erupting, visit, visit_empty_sea }
+import ./support/shown { button, erupted }
+import ./support/steps {
+  choose, empty, green_file, is_as_opened, is_erupting, open_file, save, toggle, visit,
+  visit_empty_sea, visit_green_island,
+}
 
 with test_tabs
 
@@ -44,6 +49,38 @@ test "a held vent isn't stopped by a second finger or by Space" {
   expect is_erupting(tab)
   tab.key_up("space")
   expect not is_erupting(tab)
+}
+
+// Opens the green island's file, taps once, and returns the file that's saved a second later.
+fn file_after(tab: BrowserTab, green: [u8], tap: fn()) -> List<u8> {
+  open_file(tab, green)
+  wait(1s)
+  tap()
+  wait(1s)
+  toggle(tab, "Pause")
+  file = save(tab)
+  expect erupted(tab) == green_island_erupted + erupted_per_tap
+  file.body
+}
+
+test "a press beyond the map opens the vent at its edge" {
+  set_time_limit(20m)
+  (tab, green) = (visit(window: (360, 1000)), green_file())
+  files = [20.0, 180.0, 260.0].map(y => file_after(tab, green, () => press(tab, at: Spot {
+    x: 240.0,
+    y,
+  })))
+
+  (are_both_beyond_alike, is_on_the_map_alike) = (files[0] == files[1], files[0] == files[2])
+  expect are_both_beyond_alike and not is_on_the_map_alike
+}
+
+test "a right click doesn't erupt, or end the pause" {
+  set_time_limit(10m)
+  tab = visit_green_island(window: (900, 600))
+  tab.right_click(css("#sea"))
+  wait(1s)
+  expect is_as_opened(tab)
 }
 
 // ## The browser's menu
@@ -148,4 +185,41 @@ test "the keys can do all that the pointer does to the sea, with the same result
   by_keys = build_and_explore(tab, true)
   expect by_keys == build_and_explore(tab, false)
   expect by_keys.0 != "" and by_keys.1.has(true) and by_keys.1.has(false)
+}
+
+test "with no ring, and the mouse on the cross-section, Space feeds the vent where it is" {
+  set_time_limit(20m)
+  (tab, green) = (visit(window: (900, 600)), green_file())
+  by_space = file_after(tab, green, () => {
+    tab.focus(css("#sea"))
+    tab.point_at(css("#sea"), 200.0, 300.0)
+    tab.hover(css("figure"))
+    tab.press("space")
+  })
+
+  is_same = by_space == file_after(tab, green, () => press(tab, at: Spot { x: 450.0, y: 300.0 }))
+  expect is_same
+}
+
+test "the ring goes when the sea is emptied or a file is opened" {
+  set_time_limit(10m)
+  tab = visit()
+  for is_opening in [false, true] {
+    tab.focus(css("#sea"))
+    move_the_ring(tab, middle_cell, Spot { x: 206.0, y: 162.0 })
+    watch(tab, 0s)
+    expect is_white(tab.color_at(css("#sea"), 214.0, 162.0))
+
+    // These steps use no pointer, which would put the ring away by itself.
+    if is_opening {
+      tab.press_in("Open the chart", "enter")
+      choose(tab, "empty.island", file_of(built(0, 0), Input {}))
+    } else {
+      tab.press_in(button("Empty the sea"), "enter")
+    }
+
+    tab.press_in(if is_opening { "Open it" } else { "Empty it" }, "enter")
+    watch(tab, 300ms)
+    expect is_water(tab.color_at(css("#sea"), 214.0, 162.0))
+  }
 }

@@ -42,6 +42,8 @@ pub const middle_cell = Spot { x: 302.0, y: 202.0 }
 pub fn move_the_ring(tab: BrowserTab, from: Spot, to: Spot) {
   for (pixels, back, forth) in [(to.x - from.x, "left", "right"), (to.y - from.y, "up", "down")] {
     steps = (pixels / 8.0).round().to_int() else panic("that isn't a spot")
-    for _ in 0..steps.abs() { tab.press(if steps < 0 { back } else { forth }) }
+    for _ in 0..steps.abs() {
+      tab.press(if steps < 0 { back } else { forth })
+    }
   }
 }

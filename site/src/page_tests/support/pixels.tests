@@ -33,7 +33,11 @@ pub fn section_color(tab: BrowserTab, across: F64, down: F64) -> TestColor {
 pub fn is_water(color: TestColor) -> Bool { color.b > color.r + 15 }
 pub fn is_shallows(color: TestColor) -> Bool { is_water(color) and color.g > 110 }
 pub fn is_deep(color: TestColor) -> Bool { color.b > color.g + 15 and color.g < 90 }
-pub fn is_ash(color: TestColor) -> Bool { color.r > color.g > color.b > 50 and color.r < color.b + 70 }
+
+pub fn is_ash(color: TestColor) -> Bool {
+  color.r > color.g > color.b > 50 and color.r < color.b + 70
+}
+
 pub fn is_rock(color: TestColor) -> Bool { color.g < 100 and (color.r - color.b).abs() < 25 }
 pub fn is_glowing(color: TestColor) -> Bool { color.r > 190 and color.r > color.b + 90 }
 pub fn is_green(color: TestColor) -> Bool { color.g > color.r and color.g > color.b + 30 }
