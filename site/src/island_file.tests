@@ -166,3 +166,18 @@ test "the format is still that of the files that people have saved" {
   file = file_of(built(8, 100), Input {})
   expect file.size == 164_978 and file.le32(file.size - checksum_size) == 1_203_701_571
 }
+
+test "a tap, and erupting by itself, are still saved as they are in people's files" {
+  checksums = [none, some(vec2(30, 40))].map(at => {
+    file = file_of(World(), Input {
+      pointer: at,
+      is_pressed: true,
+      is_new_press: true,
+      is_restless: true,
+    })
+
+    file.le32(file.size - checksum_size)
+  })
+
+  expect checksums == [some(u32(4_111_529_659)), some(u32(2_948_880_263))]
+}
