@@ -4,7 +4,7 @@ import browser
 import bytes { Bytes }
 import crc
 import shading { Vec2 }
-import ./picture/survey { map_size }
+import ./places { is_on_the_map }
 import ./rules/coast { Coast }
 import ./rules/island { Island, SavedIsland }
 import ./vent { Input, Vent }
@@ -104,5 +104,3 @@ fn restore(present: Present, take coasts: List<Coast>) -> Snapshot? {
 
   Snapshot { island: try Island.restore(saved, coasts), vent, input }
 }
-
-fn is_on_the_map(place: Vec2) -> Bool { 0 <= place.x <= map_size.x and 0 <= place.y <= map_size.y }

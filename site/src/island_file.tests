@@ -1,5 +1,6 @@
 import shading { vec2 }
 import ./known { green_island_coasts, restless_coasts, small_island_coasts }
+import ./places { map_size }
 import ./rules/column { centimeter }
 import ./rules/grid
 import ./rules/island { ticks_per_second }

@@ -7,7 +7,8 @@ import ./double_clicks
 import ./hand { Hand, Holder }
 import ./island_file { Snapshot, Writer }
 import ./keeper
-import ./picture/survey { Survey, center_of, map_size }
+import ./picture/survey { Survey }
+import ./places { center_of, nearest_on_the_map }
 import ./rules/coast { Coast }
 import ./rules/grid
 import ./rules/island { Island }
@@ -78,7 +79,7 @@ pub fn point_by_key(heading: Vec2) {
   size = window_size()
   shown = camera(size.x / size.y)
   wanted = (@hand.pointer else center_of(grid.middle)) + heading * cells_per_key
-  place = on_the_map(wanted.max(shown.top_left).min(shown.top_left + shown.size))
+  place = nearest_on_the_map(wanted.max(shown.top_left).min(shown.top_left + shown.size))
   @aim = place
   @hand.point(:keyboard, place)
 }
@@ -160,10 +161,11 @@ fn replace_world(take snapshot: Snapshot?) {
 
 pub fn save_to_a_file() { @is_download_wanted = true }
 
+// A long, narrow window shows ocean beyond the edge of the map.
 fn place_of(event: PointerEvent) -> Vec2 {
   size = vec2(F32(max(event.width, 1.0)), F32(max(event.height, 1.0)))
   shown = camera(size.x / size.y)
-  on_the_map(shown.top_left + vec2(F32(event.x), F32(event.y)) / size * shown.size)
+  nearest_on_the_map(shown.top_left + vec2(F32(event.x), F32(event.y)) / size * shown.size)
 }
 
 fn in_the_window(place: Vec2) -> (F64, F64) {
@@ -177,9 +179,6 @@ fn window_size() -> Vec2 {
   (width, height) = Window.size()
   vec2(F32(max(width, 1)), F32(max(height, 1)))
 }
-
-// A long, narrow window shows ocean beyond the edge of the map.
-fn on_the_map(place: Vec2) -> Vec2 { place.max(Vec2.zero()).min(map_size) }
 
 // A browser may take its GPU away, as after a long sleep, and then have none for a while.
 task find_gpu {

@@ -1,7 +1,7 @@
 // Where and when lava comes up. The viewer decides, unless the volcano has been left to itself.
 import bytes { Bytes }
 import shading { Vec2, random, vec2 }
-import ./picture/survey { cell_at, map_size }
+import ./places { cell_at, map_size }
 import ./rules/grid { Cell }
 import ./rules/island { ticks_per_second }
 

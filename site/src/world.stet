@@ -12,8 +12,9 @@ import ./picture/plume { Plume }
 import ./picture/sea
 import ./picture/section { Section }
 import ./picture/sight
-import ./picture/survey { Survey, map_size }
+import ./picture/survey { Survey }
 import ./picture/thermal
+import ./places { cell_at, map_size }
 import ./rules/grid { Cell }
 import ./rules/island { Island }
 import ./vent { Input, Vent, went_to_the_press }
@@ -148,7 +149,7 @@ pub proof fn scenery_changes_nothing(a: World, b: World, input: Input) {
 // The cross-section follows a pointer that's exploring the land, or else an eruption.
 fn World.place_of_interest(self, input: Input) -> Vec2? {
   if input.pointer is some(at) and not input.is_pressed {
-    if not @island.terrain.columns[survey.cell_at(at)].is_underwater() { return at }
+    if not @island.terrain.columns[cell_at(at)].is_underwater() { return at }
   }
 
   if @vent.erupting_cell() is none { none } else { @vent.at }

@@ -5,10 +5,10 @@ import math { tau }
 import shading {
   Quad, Vec2, abs, clamp, direction, gray, mix, modulo, noise, random, sin, smoothstep, vec2,
 }
+import ../places { center_of, map_size }
 import ../rules/grid { Cell }
 import ../rules/island { Island }
 import ./light { Sky }
-import ./survey { center_of, map_size }
 
 const flock_size = 13
 const years_before_nesting = 30

@@ -2,8 +2,9 @@
 // pixel of the screen, and a shader can read them smoothly between the cells.
 import graphics { Frame, Grid, Texture }
 import shading { Rgba, Vec2, exp, floor, ln, noise, rgba, saturate, smoothstep, transparent, vec2 }
+import ../places { map_size }
 import ../rules/grid
-import ./survey { Sample, map_size }
+import ./survey { Sample }
 
 pub type Maps { relief: Texture, cover: Texture, fire: Texture, nearby: Texture }
 

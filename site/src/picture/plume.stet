@@ -5,13 +5,13 @@ import math { tau }
 import shading {
   Quad, Rgba, Vec2, direction, exp, gray, mix, random, rgb, saturate, smoothstep, vec2,
 }
+import ../places { center_of }
 import ../rules/ash { wind }
 import ../rules/grid { Cell }
 import ../rules/island { Island }
 import ./fire { ember }
 import ./light { Sky, firelight }
 import ./patterns { mottle }
-import ./survey { center_of }
 
 // `progress` runs from 0 to 1 over its `lifetime`, in seconds. `soot` is 0 for clean steam.
 data Puff {

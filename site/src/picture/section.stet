@@ -5,11 +5,12 @@ import graphics { Frame, Grid, RenderPass }
 import shading {
   Camera2d, Quad, Rgb, Vec2, abs, black, exp, fract, gray, mix, noise, rgb, sin, smoothstep, vec2,
 }
+import ../places { cell_at, map_size }
 import ../rules/grid
 import ../rules/terrain { Terrain }
 import ./fire { ember }
 import ./light { develop }
-import ./survey { Sample, cell_at, meters }
+import ./survey { Sample, meters }
 
 // The slice reaches this many cells to each side of its center.
 const half_length = 36
@@ -53,7 +54,7 @@ pub fn Section.draw(self, canvas: HTMLCanvasElement, samples: Grid<Sample>, time
     pass.camera = Camera2d { top_left: vec2(@center.x - half_length, -@ceiling), size }
     pass.fill(pixel => {
       at = pixel.position_2d()
-      here = samples.sample(vec2(at.x, row) / survey.map_size, (a, b, t) => a + (b - a) * t)
+      here = samples.sample(vec2(at.x, row) / map_size, (a, b, t) => a + (b - a) * t)
       develop(layers(here, at, blur, time), vec2(0.5, 0.5))
     })
   })

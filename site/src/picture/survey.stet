@@ -1,16 +1,11 @@
 // The island as the GPU sees it: a copy of each column, in meters, that eases toward the real one.
 import gpu
 import graphics { Grid }
-import shading { Vec2, exp, vec2 }
+import shading { exp }
 import ../rules/column { Column, meter }
 import ../rules/grid
 import ../rules/island { Island }
 import ../rules/swell { full_strength }
-
-pub const map_size: Vec2 = vec2(grid.width, grid.height)
-
-pub fn center_of(cell: grid.Cell) -> Vec2 { vec2(F32(grid.x_of(cell)), F32(grid.y_of(cell))) + 0.5 }
-pub fn cell_at(at: Vec2) -> grid.Cell { grid.nearest(at.x.to_int_clamped(), at.y.to_int_clamped()) }
 
 // No light comes back from deeper than this.
 const deepest = 24
