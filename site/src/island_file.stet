@@ -7,6 +7,7 @@ import shading { Vec2 }
 import ./places { is_on_the_map }
 import ./rules/coast { Coast }
 import ./rules/island { Island, SavedIsland }
+import ./snapshot { Snapshot }
 import ./vent { Input, Vent }
 
 // The last byte is the format's version.
@@ -21,9 +22,6 @@ data Tap { at: Vec2? }
 
 data Present { island: SavedIsland, vent: Vent, tap: Tap?, is_restless: Bool }
 
-// One moment of one world. `input` is for its next tick, with every press let go.
-pub data Snapshot { island: Island, vent: Vent, input: Input }
-
 // ## Writing
 
 // Encodes one world as it goes on. Its chart only grows, so each coast is encoded just once.
@@ -37,7 +35,8 @@ fn Encoder.new_coasts(edit self, island: Island) -> List<u8> {
 }
 
 // What follows the last coast.
-fn Encoder.ending(self, island: Island, vent: Vent, input: Input) -> List<u8> {
+fn Encoder.ending(self, snapshot: Snapshot) -> List<u8> {
+  Snapshot { island, vent, input } = snapshot
   tap: Tap? = if input.is_new_press { Tap { at: input.pointer } } else { none }
   present = Present { island: island.saved(), vent, tap, is_restless: input.is_restless }
   var end = bytes.encode(Entry.present(present))
@@ -55,11 +54,12 @@ pub fn Writer.new(island: Island) -> Writer {
   Writer { encoder, start }
 }
 
-pub fn Writer.write(edit self, island: Island, vent: Vent, input: Input) -> File {
-  added = @encoder.new_coasts(island)
+pub fn Writer.write(edit self, snapshot: Snapshot) -> File {
+  added = @encoder.new_coasts(snapshot.island)
   if not added.is_empty() { @start = Blob([@start, Uint8Array(added)]) }
-  end = Uint8Array(@encoder.ending(island, vent, input))
-  File([@start, end], "island-year-{island.year}.island", type: "application/octet-stream")
+  end = Uint8Array(@encoder.ending(snapshot))
+  name = "island-year-{snapshot.island.year}.island"
+  File([@start, end], name, type: "application/octet-stream")
 }
 
 // ## Reading

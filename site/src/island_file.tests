@@ -8,10 +8,14 @@ import ./world { World }
 
 const feeding = Input { pointer: map_size / 2, is_pressed: true }
 
+fn snapshot_of(world: World, input: Input) -> Snapshot {
+  Snapshot { island: world.island, vent: world.vent, input }
+}
+
 pub fn file_of(world: World, input: Input) -> List<u8> {
   var encoder = Encoder {}
   start = concat([signature, encoder.new_coasts(world.island)])
-  start + encoder.ending(world.island, world.vent, input)
+  start + encoder.ending(snapshot_of(world, input))
 }
 
 // The middle of an empty sea is fed, and then left until the year.
@@ -49,7 +53,7 @@ test "a volcano that's saved while it erupts by itself, and while it rests, has 
   for year in [12, 250, 251, 420, 999, 1000] {
     while world.island.year < year { world.tick(restless) }
     start += encoder.new_coasts(world.island)
-    snapshot = opened(start + encoder.ending(world.island, world.vent, restless))
+    snapshot = opened(start + encoder.ending(snapshot_of(world, restless)))
     expect snapshot.input == restless and snapshot.island.coasts == world.island.coasts
     world = World.of(snapshot.island, snapshot.vent)
   }

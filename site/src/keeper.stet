@@ -1,7 +1,8 @@
 // The copy of the world that the browser keeps. It's one file, which is replaced whole or not at
 // all.
 import browser
-import ./island_file { Snapshot }
+import ./island_file
+import ./snapshot { Snapshot }
 
 const world_key = "island"
 const rank_key = "newest-tab"

@@ -5,7 +5,7 @@ import graphics
 import shading { Vec2, vec2 }
 import ./double_clicks
 import ./hand { Hand, Holder }
-import ./island_file { Snapshot, Writer }
+import ./island_file { Writer }
 import ./keeper
 import ./picture/survey { Survey }
 import ./places { center_of, nearest_on_the_map }
@@ -13,6 +13,7 @@ import ./rules/coast { Coast }
 import ./rules/grid
 import ./rules/island { Island }
 import ./rules/terrain { Tally }
+import ./snapshot { Snapshot }
 import ./undo { Undo }
 import ./vent { Input }
 import ./world { World, camera, tick_seconds }
@@ -251,12 +252,12 @@ fn next_frame(world: World, edit writer: Writer) -> F64 {
   loop {
     mark_any_new_eruption(world)
     if @is_download_wanted {
-      Files.download(writer.write(world.island, world.vent, @input))
+      Files.download(file_of(world, edit writer))
       @is_download_wanted = false
     }
 
     if @is_copy_wanted {
-      keeper.keep(writer.write(world.island, world.vent, @input))
+      keeper.keep(file_of(world, edit writer))
       @is_copy_wanted = false
       if @is_paused { report(world.island) }
     }
@@ -271,6 +272,11 @@ fn next_frame(world: World, edit writer: Writer) -> F64 {
 
     if frame is some(now) { return now }
   }
+}
+
+// A snapshot that's made in the call and only read doesn't copy the island.
+fn file_of(world: World, edit writer: Writer) -> File {
+  writer.write(Snapshot { island: world.island, vent: world.vent, input: @input })
 }
 
 // Returns once the survey's GPU has gone. A hidden tab has no frames, so by the next one there may
@@ -318,7 +324,7 @@ fn tick(edit world: World) {
 // It's called as soon as a press begins one, so that it can be taken back at once, and also before
 // each tick, in case that comes first.
 fn mark_any_new_eruption(world: World) {
-  if @last_eruption.is_waiting() { @last_eruption.note_world(world.island, world.vent) }
+  if @last_eruption.is_waiting() { @last_eruption.note_world(world) }
 }
 
 fn draw(world: World, survey: Survey, canvas: HTMLCanvasElement) {

@@ -1,9 +1,8 @@
 // The moment just before the viewer's last eruption, which they can go back to once.
 import shading { Vec2 }
 import ./hand { Hand }
-import ./island_file { Snapshot }
-import ./rules/island { Island }
-import ./vent { Input, Vent }
+import ./snapshot { Snapshot }
+import ./vent { Input }
 import ./world { World, go_on_alike }
 
 // Presses count as one eruption until this goes by with nothing held.
@@ -48,8 +47,10 @@ pub fn Undo.note_nothing_held(edit self, now: MonotonicTime) {
   if @let_go_at is none { @let_go_at = now }
 }
 
-pub fn Undo.note_world(edit self, island: Island, vent: Vent) {
-  if @start is :waiting(input) { @start = :marked(Snapshot { island, vent, input }) }
+pub fn Undo.note_world(edit self, world: World) {
+  if @start is :waiting(input) {
+    @start = :marked(Snapshot { island: world.island, vent: world.vent, input })
+  }
 }
 
 pub fn Undo.take_back(edit self) -> Snapshot? {
@@ -79,9 +80,9 @@ fn as_taken_back(
   later: World,
 ) -> Snapshot? {
   undo.note_press(before, now)
-  undo.note_world(world.island, world.vent)
+  undo.note_world(world)
   undo.note_nothing_held(now)
-  undo.note_world(later.island, later.vent)
+  undo.note_world(later)
   undo.take_back()
 }
 

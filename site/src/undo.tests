@@ -2,7 +2,7 @@ import shading { vec2 }
 import tasks
 import ./island_file { areas, built }
 import ./known { green_island_coasts, restless_coasts }
-import ./world { World }
+import ./rules/island
 
 const tap = Input { pointer: vec2(80, 60), is_pressed: true, is_new_press: true }
 
@@ -11,7 +11,7 @@ fn tap_and_wait(edit undo: Undo, edit world: World, before: Input, ticks: Int) {
   undo.note_press(before, Clock.monotonic())
   undo.note_nothing_held(Clock.monotonic())
   for k in 0..ticks {
-    undo.note_world(world.island, world.vent)
+    undo.note_world(world)
     world.tick(if k == 0 { tap } else { Input {} })
   }
 }
@@ -73,7 +73,7 @@ test "a press just after an eruption was taken back begins another" {
 test "a second press is part of the eruption, however long the first has been held" {
   var world = World(), undo = Undo()
   undo.note_press(Input {}, Clock.monotonic())
-  undo.note_world(world.island, world.vent)
+  undo.note_world(world)
   world.tick(tap)
   _ = tasks.sleep(1m)
   tap_and_wait(edit undo, edit world, Input { is_pressed: true }, 1)
