@@ -1,16 +1,16 @@
 // What the viewer is doing to the sea. Events come at any time, so this keeps what the next tick
 // needs to know of them.
 import shading { Vec2 }
-import ./vent { Input }
+import ./vent { Input, Tap }
 
 pub type Holder = keyboard | mouse_or_pen(id: Int) | finger(id: Int)
 
 // With no place of its own, a press is wherever the vent is.
 data Press { holder: Holder, at: Vec2? }
 
-// `held` is oldest first, and the oldest steers the vent. `unseen` is a press that no tick has seen
-// yet, since a quick tap can begin and end between two.
-pub type Hand { pub readonly pointer: Vec2? = none, held: List<Press> = [], unseen: Press? = none }
+// `held` is oldest first, and the oldest steers the vent. `unseen` waits for the next tick, whether
+// or not its press is still held.
+pub type Hand { pub readonly pointer: Vec2? = none, held: List<Press> = [], unseen: Tap? = none }
   // Until a tick has seen a press, nothing can lose it, and only another press can move it.
   claim every method except [mark_seen] {
     if old @unseen is not none { @unseen is not none }
@@ -24,15 +24,12 @@ pub type Hand { pub readonly pointer: Vec2? = none, held: List<Press> = [], unse
 
 pub fn Hand.new() -> Hand { Hand {} }
 
-// Nothing is held, but a new press that was saved is still to be seen.
-pub fn Hand.after(input: Input, pointer: Vec2?) -> Hand {
-  claim result.held.is_empty() and result.input().is_pressed == input.is_new_press
-  claim if input.is_new_press { identical(result.input().pointer, input.pointer) }
+// Nothing is held, but a snapshot's tap is still to be seen.
+pub fn Hand.after(tap: Tap?, pointer: Vec2?) -> Hand {
+  claim result.held.is_empty() and result.input().is_pressed() == (tap is not none)
+  claim identical(result.input().tap(), tap)
 
-  Hand {
-    pointer,
-    unseen: if input.is_new_press { Press { holder: :keyboard, at: input.pointer } } else { none },
-  }
+  Hand { pointer, unseen: tap }
 }
 
 spec fn Hand.is_held_by(self, holder: Holder) -> Bool {
@@ -46,10 +43,11 @@ pub fn Hand.is_empty(self) -> Bool {
 }
 
 pub fn Hand.input(self) -> Input {
-  claim result.is_pressed == (@unseen is not none or any holder: Holder { @is_held_by(holder) })
+  claim result.is_pressed() == (@unseen is not none or any holder: Holder { @is_held_by(holder) })
 
-  press = @unseen else @held.first() else return Input { pointer: @pointer }
-  Input { pointer: press.at, is_pressed: true, is_new_press: @unseen is not none }
+  if @unseen is some(tap) { return Input { gesture: :tapping(tap) } }
+  oldest = @held.first() else return Input { gesture: :pointing(@pointer) }
+  Input { gesture: :holding(oldest.at) }
 }
 
 // Space goes along with whatever is pointing.
@@ -68,14 +66,13 @@ pub fn Hand.press(edit self, holder: Holder) {
   }
 
   claim if old @held.is_empty() {
-    @input().is_new_press and identical(@input().pointer, old @pointer)
+    identical(@input().gesture, :tapping(Tap { at: old @pointer }))
   }
 
   // The browser may never have reported the end of its last press.
   @release(holder)
-  press = Press { holder, at: @pointer }
-  if @held.is_empty() { @unseen = press }
-  @held.push(press)
+  if @held.is_empty() { @unseen = Tap { at: @pointer } }
+  @held.push(Press { holder, at: @pointer })
 }
 
 pub fn Hand.release(edit self, holder: Holder) {
@@ -99,10 +96,10 @@ pub fn Hand.release_mice_and_pens(edit self) {
 }
 
 // If one of them was steering, the next takes over as if it had just been pressed.
-fn end_presses(edit held: List<Press>, edit unseen: Press?, is_ended: fn(Holder) -> Bool) {
+fn end_presses(edit held: List<Press>, edit unseen: Tap?, is_ended: fn(Holder) -> Bool) {
   was_steering = held.first() is some(oldest) and is_ended(oldest.holder)
   held.retain(press => not is_ended(press.holder))
-  if was_steering and held.first() is some(next) { unseen = next }
+  if was_steering and held.first() is some(next) { unseen = Tap { at: next.at } }
 }
 
 pub fn Hand.release_all(edit self) {

@@ -39,7 +39,7 @@ test "each press erupts where it lands, for a quarter of a second or as long as 
 type Finger = Int where 0 <= it <= 2
 type Mouse = Int where 0 <= it <= 1
 
-type Gesture =
+type Move =
   | land(Finger, Place)
   | slide(Finger, Place)
   | lift(Finger)
@@ -52,11 +52,11 @@ type Gesture =
   | pause
 
 test "the vent is fed just while something is down, and follows what's been down longest" (
-  gestures: List<Gesture>,
+  moves: List<Move>,
 ) {
   var hand = Hand(), vent = Vent(), down = List<Holder>(), places = List.filled(3, spot(0))
-  for gesture in gestures + [:pause] {
-    match gesture {
+  for move in moves + [:pause] {
+    match move {
       :land(finger, place) => {
         hand.point(:finger(finger), spot(place))
         hand.press(:finger(finger))
@@ -99,7 +99,9 @@ test "the vent is fed just while something is down, and follows what's been down
       :pause => {
         for _ in 0..15 { expect tick(edit hand, edit vent) or down.is_empty() }
         expect tick(edit hand, edit vent) == not down.is_empty()
-        if down.first() is some(:finger(finger)) { expect hand.input().pointer == places[finger] }
+        if down.first() is some(:finger(finger)) {
+          expect hand.input().gesture == :holding(places[finger])
+        }
       }
     }
   }

@@ -3,12 +3,11 @@
 import browser
 import bytes { Bytes }
 import crc
-import shading { Vec2 }
 import ./places { is_on_the_map }
 import ./rules/coast { Coast }
 import ./rules/island { Island, SavedIsland }
 import ./snapshot { Snapshot }
-import ./vent { Input, Vent }
+import ./vent { Input, Tap, Vent }
 
 // The last byte is the format's version.
 const signature: [u8] = "ISLAND\u{1}".bytes
@@ -17,9 +16,7 @@ const checksum_size = 4
 type Entry = coast(Coast) | present(Present)
 Entry is Bytes
 
-// A press that no tick has seen yet. It still counts once it's let go.
-data Tap { at: Vec2? }
-
+// A snapshot as it's saved, apart from its coasts.
 data Present { island: SavedIsland, vent: Vent, tap: Tap?, is_restless: Bool }
 
 // ## Writing
@@ -37,8 +34,13 @@ fn Encoder.new_coasts(edit self, island: Island) -> List<u8> {
 // What follows the last coast.
 fn Encoder.ending(self, snapshot: Snapshot) -> List<u8> {
   Snapshot { island, vent, input } = snapshot
-  tap: Tap? = if input.is_new_press { Tap { at: input.pointer } } else { none }
-  present = Present { island: island.saved(), vent, tap, is_restless: input.is_restless }
+  present = Present {
+    island: island.saved(),
+    vent,
+    tap: input.tap(),
+    is_restless: input.is_restless,
+  }
+
   var end = bytes.encode(Entry.present(present))
   end.put_le32(crc.crc32(@checksum, end))
   end
@@ -97,9 +99,9 @@ fn restore(present: Present, take coasts: List<Coast>) -> Snapshot? {
   Present { island: saved, vent, tap, is_restless } = present
   if not is_on_the_map(vent.at) { return none }
   var input = Input { is_restless }
-  if tap is some(Tap { at }) {
-    if at is some(place) and not is_on_the_map(place) { return none }
-    input = Input { pointer: at, is_pressed: true, is_new_press: true, is_restless }
+  if tap is some(unseen) {
+    if unseen.at is some(place) and not is_on_the_map(place) { return none }
+    input.gesture = :tapping(unseen)
   }
 
   Snapshot { island: try Island.restore(saved, coasts), vent, input }

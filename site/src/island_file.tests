@@ -6,7 +6,7 @@ import ./rules/grid
 import ./rules/island { ticks_per_second }
 import ./world { World }
 
-const feeding = Input { pointer: map_size / 2, is_pressed: true }
+const feeding = Input { gesture: :holding(map_size / 2) }
 
 fn snapshot_of(world: World, input: Input) -> Snapshot {
   Snapshot { island: world.island, vent: world.vent, input }
@@ -73,7 +73,7 @@ test "an island that's opened in the year 250 has its plants, and goes on to the
 
 test "a press is saved as let go, and a tap that no tick has seen still counts" {
   expect opened(file_of(World(), feeding)).input == Input {}
-  tap = Input { pointer: each(none, some(map_size)), is_pressed: true, is_new_press: true }
+  tap = Input { gesture: :tapping(Tap { at: each(none, some(map_size)) }) }
   expect opened(file_of(World(), tap)).input == tap
 }
 
@@ -137,12 +137,12 @@ test "a file is refused if it's cut short, damaged, from a later version, or bre
   expect read(sealed(concat([body, "\u{0}"]))) is none
   expect read(sealed(signature)) is none
   for place in [vec2(-1, 5), vec2(5, 121), vec2(F32.from_bits(0x7fc0_0000), 5)] {
-    tap = Input { pointer: place, is_pressed: true, is_new_press: true }
+    tap = Input { gesture: :tapping(Tap { at: place }) }
     expect read(file_of(world, tap)) is none
   }
 
   var stray = Vent()
-  stray.tick(Input { pointer: vec2(-1, 5), is_pressed: true })
+  stray.tick(Input { gesture: :holding(vec2(-1, 5)) })
   expect read(forged(world, (edit present, edit _) => present.vent = stray)) is none
 }
 
@@ -174,13 +174,7 @@ test "the format is still that of the files that people have saved" {
 
 test "a tap, and erupting by itself, are still saved as they are in people's files" {
   checksums = [none, some(vec2(30, 40))].map(at => {
-    file = file_of(World(), Input {
-      pointer: at,
-      is_pressed: true,
-      is_new_press: true,
-      is_restless: true,
-    })
-
+    file = file_of(World(), Input { gesture: :tapping(Tap { at }), is_restless: true })
     file.le32(file.size - checksum_size)
   })
 

@@ -242,7 +242,7 @@ fn resume(take snapshot: Snapshot) -> World {
   Snapshot { island: saved, vent, input: next } = take snapshot
 
   // This drops any press that came while the kept world was loading.
-  (@hand, @last_eruption) = (Hand.after(next, @hand.pointer), Undo())
+  (@hand, @last_eruption) = (Hand.after(next.tap(), @hand.pointer), Undo())
   (@is_restless, @is_hurried, @is_paused) = (next.is_restless, false, true)
   World.of(saved, vent)
 }

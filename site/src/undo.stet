@@ -103,7 +103,7 @@ pub proof fn leaves_no_trace(
   spec before = Input { ..hand.input(), is_restless }
   claim as_taken_back(undo, before, now, world, later) is some(back)
     and go_on_alike(world, before, World.of(back.island, back.vent), Input {
-      ..Hand.after(back.input, pointer).input(),
+      ..Hand.after(back.input.tap(), pointer).input(),
       is_restless: back.input.is_restless,
     })
 }

@@ -3,8 +3,9 @@ import tasks
 import ./island_file { areas, built }
 import ./known { green_island_coasts, restless_coasts }
 import ./rules/island
+import ./vent { Tap }
 
-const tap = Input { pointer: vec2(80, 60), is_pressed: true, is_new_press: true }
+const tap = Input { gesture: :tapping(Tap { at: vec2(80, 60) }) }
 
 // A press that's let go at once, and ticks of the world after it.
 fn tap_and_wait(edit undo: Undo, edit world: World, before: Input, ticks: Int) {
@@ -76,6 +77,6 @@ test "a second press is part of the eruption, however long the first has been he
   undo.note_world(world)
   world.tick(tap)
   _ = tasks.sleep(1m)
-  tap_and_wait(edit undo, edit world, Input { is_pressed: true }, 1)
+  tap_and_wait(edit undo, edit world, Input { gesture: :holding(none) }, 1)
   expect going_back(edit undo).island.terrain.erupted == 0
 }

@@ -17,13 +17,20 @@ const shortest_burst = 15
 // No phase is timed for longer than this.
 const longest_phase = 3600 * ticks_per_second
 
-// `pointer` is a place on the map. With no pointer, a press feeds the vent where it is.
-// `is_new_press` tells a press's first tick from the rest of it, which is a drag.
-pub data Input {
-  pointer: Vec2? = none,
-  is_pressed: Bool = false,
-  is_new_press: Bool = false,
-  is_restless: Bool = false,
+// A press that no tick has seen yet. It still counts once it's let go, since a quick one can begin
+// and end between two ticks.
+pub data Tap { at: Vec2? }
+
+// What the viewer is doing as a tick begins. A press is a tap for its first tick, and a hold after
+// that. Each is at a place on the map, and a press with no place feeds the vent where it is.
+pub type Gesture = pointing(at: Vec2?) | tapping(Tap) | holding(at: Vec2?)
+
+pub data Input { gesture: Gesture = :pointing(none), is_restless: Bool = false }
+
+pub fn Input.is_pressed(self) -> Bool { @gesture is :tapping(_) | :holding(_) }
+
+pub fn Input.tap(self) -> Tap? {
+  if @gesture is :tapping(tap) { tap } else { none }
 }
 
 type Phase = resting | fed | erupting_alone
@@ -52,34 +59,32 @@ pub fn Vent.erupting_cell(self) -> Cell? {
 
 // A new press opens a vent at the pointer, unless there's one within four cells of it.
 pub spec fn went_to_the_press(before: Vent, after: Vent, input: Input) -> Bool {
-  if input.is_pressed and input.is_new_press and input.pointer is some(place) {
+  if input.gesture is :tapping(Tap { at: some(place) }) {
     identical(after.at, if (place - before.at).length() > 4 { place } else { before.at })
   }
 }
 
 pub fn Vent.tick(edit self, input: Input) {
-  claim if input.is_pressed { @is_erupting() }
+  claim if input.is_pressed() { @is_erupting() }
   claim went_to_the_press(old self, self, input)
 
   // Left alone, a vent does no more than finish a tap's burst.
-  claim if not input.is_pressed and not input.is_restless and @is_erupting() {
+  claim if not input.is_pressed() and not input.is_restless and @is_erupting() {
     old @phase == :fed and @phase == :fed and old @ticks < @ticks < shortest_burst
   }
 
   @ticks = min(@ticks + 1, longest_phase)
-  if input.is_pressed {
-    @feed(input.pointer else @at, input.is_new_press)
-  } else if @has_run_out(input.is_restless) {
-    @begin(:resting)
-  } else if input.is_restless and @is_due() {
-    @wake()
+  match input.gesture {
+    :tapping(tap) => @feed(tap.at else @at, false)
+    :holding(at) => @feed(at else @at, @phase == :fed)
+    :pointing(_) if @has_run_out(input.is_restless) => @begin(:resting)
+    :pointing(_) => if input.is_restless and @is_due() { @wake() }
   }
 
   @was_restless = input.is_restless
 }
 
-fn Vent.feed(edit self, pointer: Vec2, is_new_press: Bool) {
-  is_drag = @phase == :fed and not is_new_press
+fn Vent.feed(edit self, pointer: Vec2, is_drag: Bool) {
   away = pointer - @at
   if away.length() > mouth_radius {
     @at = if is_drag { @at + away.normalize_or_zero() * creep_per_tick } else { pointer }

@@ -9,7 +9,7 @@ fn run(edit vent: Vent, ticks: Int, input: Input) -> Int {
   erupting
 }
 
-fn press(x: F32, y: F32) -> Input { Input { pointer: vec2(x, y), is_pressed: true } }
+fn press(x: F32, y: F32) -> Input { Input { gesture: :holding(vec2(x, y)) } }
 
 test "a tap opens a vent for a short burst, and a press beside it feeds the same one" {
   var vent = Vent()
@@ -27,7 +27,7 @@ test "a drag pulls the vent along slowly" {
 
 test "only a restless volcano erupts by itself, and it rests for longer than it erupts" {
   var vent = Vent()
-  expect run(edit vent, 36_000, Input { pointer: vec2(30, 40) }) == 0
+  expect run(edit vent, 36_000, Input { gesture: :pointing(vec2(30, 40)) }) == 0
   expect run(edit vent, 60, Input { is_restless: true }) == 60
   expect run(edit vent, 60, Input {}) == 0
   expect 6000 < run(edit vent, 36_000, Input { is_restless: true }) < 18_000

@@ -17,7 +17,7 @@ import ./picture/thermal
 import ./places { cell_at, map_size }
 import ./rules/grid { Cell }
 import ./rules/island { Island }
-import ./vent { Input, Vent, went_to_the_press }
+import ./vent { Gesture, Input, Vent, went_to_the_press }
 
 pub const tick_seconds = 1.0 / island.ticks_per_second
 
@@ -58,7 +58,7 @@ pub fn World.tick(edit self, input: Input) {
   claim Island.tick.calls.size == 1
   claim @island.terrain.erupted
     == old @island.terrain.erupted + (if @vent.is_erupting() { island.lava_per_tick } else { 0 })
-  claim if input.is_pressed { @vent.is_erupting() }
+  claim if input.is_pressed() { @vent.is_erupting() }
   claim went_to_the_press(old @vent, @vent, input)
   claim every Island.tick(_, fed_at) returned _ { fed_at == @vent.erupting_cell() }
   claim @island.coasts.starts_with(old @island.coasts)
@@ -66,7 +66,7 @@ pub fn World.tick(edit self, input: Input) {
   @vent.tick(input)
   erupting = @vent.erupting_cell()
   @island.tick(erupting)
-  @move_scenery(erupting, input)
+  @move_scenery(erupting, input.gesture)
 }
 
 // Takes a tick's place while the years are paused.
@@ -75,15 +75,15 @@ pub fn World.idle(edit self, pointer: Vec2?) {
   claim terminates
   claim identical(@island, old @island) and identical(@vent, old @vent)
 
-  @move_scenery(none, Input { pointer })
+  @move_scenery(none, :pointing(pointer))
 }
 
-fn World.move_scenery(edit self, erupting: Cell?, input: Input) {
+fn World.move_scenery(edit self, erupting: Cell?, gesture: Gesture) {
   @time += tick_seconds
   @gloom = saturate(@gloom + F32(tick_seconds) / (if erupting is none { -8 } else { 7 }))
   @plume.tick(@island, erupting, F32(tick_seconds))
   @flock.tick(@island, erupting is not none, F32(tick_seconds))
-  @section.tick(@island.terrain, @place_of_interest(input), F32(tick_seconds))
+  @section.tick(@island.terrain, @place_of_interest(gesture), F32(tick_seconds))
 }
 
 // Follows a tick when the years are hurried. It stops short if the machine runs out of time, which
@@ -147,8 +147,8 @@ pub proof fn scenery_changes_nothing(a: World, b: World, input: Input) {
 }
 
 // The cross-section follows a pointer that's exploring the land, or else an eruption.
-fn World.place_of_interest(self, input: Input) -> Vec2? {
-  if input.pointer is some(at) and not input.is_pressed {
+fn World.place_of_interest(self, gesture: Gesture) -> Vec2? {
+  if gesture is :pointing(some(at)) {
     if not @island.terrain.columns[cell_at(at)].is_underwater() { return at }
   }
 

@@ -2,8 +2,9 @@ import shading { vec2 }
 import ./known { green_island_coasts, restless_coasts, small_island_coasts }
 import ./rules/column
 import ./rules/island { ticks_per_second }
+import ./vent { Tap }
 
-const feeding = Input { pointer: map_size / 2, is_pressed: true }
+const feeding = Input { gesture: :holding(map_size / 2) }
 
 // A sixtieth of a second, as the page plays it.
 fn play(edit world: World, input: Input, is_hurried: Bool) {
@@ -57,10 +58,9 @@ fn input_for(doing: Doing, is_first_tick: Bool) -> Input {
   match doing {
     :nothing => Input {}
     :letting_it_erupt => Input { is_restless: true }
-    :pressing(east, south) => Input {
-      pointer: map_size / 2 + vec2(F32(east), F32(south)),
-      is_pressed: true,
-      is_new_press: is_first_tick,
+    :pressing(east, south) => {
+      at = map_size / 2 + vec2(F32(east), F32(south))
+      Input { gesture: if is_first_tick { :tapping(Tap { at }) } else { :holding(at) } }
     }
   }
 }

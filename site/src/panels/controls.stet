@@ -102,7 +102,7 @@ fn ask_to_empty() {
 const flowing_lava = 60 * meter
 
 fn hint(input: Input, tally: Tally) -> Str {
-  if input.is_pressed {
+  if input.is_pressed() {
     if tally.lava < flowing_lava {
       "Water shatters the lava into ash. Keep holding."
     } else {
@@ -120,7 +120,7 @@ fn hint(input: Input, tally: Tally) -> Str {
 }
 
 test "the hint for a held vent goes by its lava, and not by what older islands left" {
-  held = Input { is_pressed: true }
+  held = Input { gesture: :holding(none) }
   expect hint(held, Tally { rock: 9000 * meter, ash: 9000 * meter }).starts_with("Water shatters")
   expect hint(held, Tally { lava: 500 * meter, ash: 900_000 * meter }).starts_with("Drag")
 }
