@@ -30,44 +30,55 @@ pub live notice: Str? = if @old_island == :unreadable and not @is_outranked {
   none
 }
 
+// ## Loading
+
+type Reading = island(Snapshot) | nothing_kept | not_an_island | refused
+
 pub fn load() -> Snapshot? {
   // The last tab may be replacing the copy just now, so one failure isn't enough to give up on it.
-  if await Storage.get_file(world_key) is :found(first_try) {
-    snapshot = await island_file.read_file(first_try)
-    if snapshot is not none {
+  var reading = await read_the_copy()
+  if reading is not :island(_) { reading = await read_the_copy() }
+  match take reading {
+    :island(snapshot) => {
       allow_replacing()
       return snapshot
     }
-  }
-
-  match await Storage.get_file(world_key) {
-    :found(file) => {
-      snapshot = await island_file.read_file(file)
-      if snapshot is none { @old_island = :unreadable } else { allow_replacing() }
-      return snapshot
-    }
-    :failed(_) => @has_failed = true
-    :missing => allow_replacing()
+    :nothing_kept => allow_replacing()
+    :not_an_island => @old_island = :unreadable
+    :refused => @has_failed = true
   }
 
   none
 }
 
-pub fn keep(file: File) {
-  if @old_island != :unreadable { @waiting = file }
+fn read_the_copy() -> Reading {
+  match await Storage.get_file(world_key) {
+    :found(file) => :island(await island_file.read_file(file) else return :not_an_island)
+    :missing => :nothing_kept
+    :failed(_) => :refused
+  }
 }
 
-// The viewer has said yes to losing the kept island, by emptying the sea or opening a file.
-pub fn give_up_the_old_island() { allow_replacing() }
+// ## Leave to replace the old island
 
+// A claim can speak of calls, but not of a var. So `old_island` becomes replaceable only here, and
+// app.stet claims what has to come first.
 fn allow_replacing() { @old_island = :replaceable }
 fn may_replace() -> Bool { @old_island == :replaceable }
+
+// The viewer has said yes to losing it. This way of giving leave has a name of its own so that
+// app.stet can claim that only emptying the sea and opening a file take it.
+pub fn give_up_the_old_island() { allow_replacing() }
+
+// ## Storing
+
+pub fn keep(file: File) { @waiting = file }
 
 task store_copies {
   loop {
     await until @waiting is not none
     file = @waiting.take() else never
-    @has_failed = not await store(file)
+    @has_failed = await store(file) == :failed
     if @has_failed {
       if @waiting is none { @waiting = file }
       await sleep(time_between_tries)
@@ -75,12 +86,20 @@ task store_copies {
   }
 }
 
-pub fn store(file: File) -> Bool {
+// A copy that's withheld isn't tried again, since only a yes can help, and that brings a new world.
+type Outcome = stored | withheld | failed
+
+// app.stet claims that nothing else writes the copy, so these checks guard every write.
+fn store(file: File) -> Outcome {
   claim before Storage.set_file(_, _) { last is_the_newest_tab returned true }
   claim before Storage.set_file(_, _) { last may_replace returned true }
 
   if @old_island == :unseen and await Storage.get_file(world_key) is :missing { allow_replacing() }
-  may_replace() and is_the_newest_tab() and await Storage.set_file(world_key, file)
+  if not may_replace() {
+    return if @old_island == :unreadable { :withheld } else { :failed }
+  }
+
+  if is_the_newest_tab() and await Storage.set_file(world_key, file) { :stored } else { :failed }
 }
 
 // ## Which tab does the keeping
