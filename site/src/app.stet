@@ -2,6 +2,7 @@
 import browser
 import shading { vec2 }
 import widgets/dialog
+import ./display
 import ./double_clicks
 import ./hand { Hand }
 import ./island_file
@@ -55,7 +56,7 @@ view Page() {
       id="sea"
       role="img"
       aria-label="A shallow sea, seen from above. Hold the pointer or Space down to feed a vent. The arrow keys choose where."
-      on.mount={session.draw_sea_on(element)}
+      on.mount={display.draw_sea_on(element)}
       tabindex="0"
       on.keydown.space={if not event.repeat { session.press_by_key(event) }}
       on.keydown.left={session.point_by_key(vec2(-1, 0))}
@@ -74,7 +75,7 @@ view Page() {
       on.pointerup={session.release(session.holder_of(event))}
       on.pointercancel={session.release(session.holder_of(event))}
     ></canvas>
-    if session.has_gpu == false {
+    if display.gpu_state == :missing {
       <p class="notice" role="alert">"This page needs WebGPU."</p>
     } else {
       <Ledger/>

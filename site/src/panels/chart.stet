@@ -2,9 +2,11 @@
 import icons { Icon }
 import uploads
 import widgets/dialog
+import ../figures
 import ../island_file
 import ../rules/coast { Coast, points_per_cell }
 import ../rules/grid
+import ../saving
 import ../session
 import ./drafting { Sheet, hue, svg_path }
 import ./units
@@ -15,10 +17,10 @@ pub view Chart() {
   var is_open = false
 
   <button class="plain paper corner" aria-label="Open the chart" on.click={@is_open = true}>
-    <Coasts newest={session.today} most_outlines={6}/>
+    <Coasts newest={figures.today} most_outlines={6}/>
     <span class="caption">
       "Chart of coasts"
-      <small>{session.coasts.size.with_noun("century", "centuries")}</small>
+      <small>{figures.coasts.size.with_noun("century", "centuries")}</small>
     </span>
   </button>
   if @is_open {
@@ -60,7 +62,7 @@ view FileButtons(on.open) {
   }
 
   <div class="files">
-    <button class="small" on.click={session.save_to_a_file()}>"Save to a file"</button>
+    <button class="small" on.click={saving.ask_for_a_download()}>"Save to a file"</button>
     <uploads.FileButton class="small" multiple={false} on.files={for file in value { open(file) }}>
       "Open a file"
     </uploads.FileButton>
@@ -73,22 +75,22 @@ view FileButtons(on.open) {
 // The chart as it stood in any century, beside a list to choose one from.
 view Atlas() {
   var year: Int? = none
-  live chosen = session.coasts.first_where(past => @year == past.year) else session.today
+  live chosen = figures.coasts.first_where(past => @year == past.year) else figures.today
 
   <div class="atlas">
     <Coasts newest={@chosen} most_outlines={12}/>
     <div class="centuries" role="group" aria-label="Centuries">
       <button class="plain" aria-pressed={@year is none} on.click={@year = none}>
         <b>"Today"</b>
-        <small>{units.area(session.today.land)}</small>
+        <small>{units.area(figures.today.land)}</small>
       </button>
-      for past in reverse session.coasts {
+      for past in reverse figures.coasts {
         <button class="plain" aria-pressed={@year == past.year} on.click={@year = past.year}>
           <b style.color="oklch(0.5 0.15 {hue(past)})">"Year {past.year}"</b>
           <small>{units.area(past.land)}</small>
         </button>
       }
-      if session.coasts.is_empty() { <p>"The first survey is in the year 100."</p> }
+      if figures.coasts.is_empty() { <p>"The first survey is in the year 100."</p> }
     </div>
   </div>
 }
@@ -96,7 +98,7 @@ view Atlas() {
 // One coast is drawn as land, under the outlines of those before it.
 view Coasts(newest: Coast, most_outlines: Int) {
   live last_century = newest.year / 100 * 100
-  live earlier = drafting.latest(session.coasts, @last_century, most_outlines)
+  live earlier = drafting.latest(figures.coasts, @last_century, most_outlines)
   live sheet = drafting.sheet_for(@earlier, newest)
 
   <svg

@@ -3,10 +3,12 @@ import icons { Icon }
 import widgets/dialog
 import widgets/tooltips
 import ../double_clicks
+import ../figures
 import ../keeper
 import ../rules/column { meter }
 import ../rules/terrain { Tally }
 import ../session
+import ../switches
 import ../vent { Input }
 
 pub view Controls() {
@@ -14,25 +16,25 @@ pub view Controls() {
     <Toggle
       label="Erupt by itself"
       icon={icons.flame}
-      is_on={session.input.is_restless}
+      is_on={switches.is_restless}
       on.toggle={session.toggle_restless()}
     />
     <Toggle
       label="See the heat"
       icon={icons.thermometer}
-      is_on={session.shows_heat}
-      on.toggle={session.toggle_heat()}
+      is_on={switches.shows_heat}
+      on.toggle={switches.set_heat(not switches.shows_heat)}
     />
     <Toggle
       label="Hurry the years"
       icon={icons.fast_forward}
-      is_on={session.is_hurried}
-      on.toggle={session.toggle_hurry()}
+      is_on={switches.is_hurried}
+      on.toggle={switches.set_hurried(not switches.is_hurried)}
     />
     <Toggle
       label="Pause"
       icon={icons.pause}
-      is_on={session.is_paused}
+      is_on={switches.is_paused}
       on.toggle={session.toggle_pause()}
     />
     <button
@@ -56,10 +58,10 @@ pub view Controls() {
   if keeper.notice is some(notice) {
     // Like the cross-section, it stops a press, and leaves the focus where it is.
     <p class="hint trouble" role="alert" on.mousedown={event.prevent_default()}>{notice}</p>
-  } else if session.is_paused {
+  } else if switches.is_paused {
     <p class="hint">"The years are paused. Hold to erupt, or turn off Pause."</p>
   } else {
-    <p class="hint">{hint(session.input, session.tally)}</p>
+    <p class="hint">{hint(session.input, figures.tally)}</p>
   }
   <tooltips.Tooltips/>
   <dialog.ConfirmDialog/>

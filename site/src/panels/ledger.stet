@@ -1,14 +1,14 @@
 // The year, the size of the island, and what has become of everything that erupted.
-import ../session
+import ../figures
 import ./units
 
 pub view Ledger() {
-  tally = session.tally
+  tally = figures.tally
   volumes = units.volumes(tally)
 
   <header>
     <h1>"An Island for a While"</h1>
-    <p class="date"><b>"Year {session.today.year}"</b><span>{units.area(tally.land)}</span></p>
+    <p class="date"><b>"Year {figures.today.year}"</b><span>{units.area(tally.land)}</span></p>
     <div class="shares" aria-hidden="true">
       <i class="lava" style.flex-grow="{tally.lava}"></i>
       <i class="rock" style.flex-grow="{tally.rock}"></i>
@@ -22,7 +22,7 @@ pub view Ledger() {
       <dt class="ash">"Ash"</dt>
       <dd>"{volumes.ash.with_commas()} m³"</dd>
       <dt>"Erupted"</dt>
-      <dd>"{units.cubic_meters(session.erupted).with_commas()} m³"</dd>
+      <dd>"{units.cubic_meters(figures.erupted).with_commas()} m³"</dd>
     </dl>
   </header>
 }

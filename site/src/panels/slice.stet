@@ -1,6 +1,6 @@
 // The frame around the cross-section, and the key to its colors.
 import browser
-import ../session
+import ../display
 
 pub view Slice() {
   // A press here mustn't take the focus from the sea, since that would end any press that's on it.
@@ -9,7 +9,7 @@ pub view Slice() {
       id="section"
       role="img"
       aria-label="A slice through the island's layers"
-      on.mount={session.draw_section_on(element)}
+      on.mount={display.draw_section_on(element)}
     ></canvas>
     <figcaption>
       <i>"Under the dotted line"</i>
