@@ -39,4 +39,8 @@ html, body { height: 100%; overflow: hidden; color: #f4f7f8; background: #05294a
 main { user-select: none; -webkit-user-select: none; }
 #sea { position: fixed; inset: 0; width: 100%; height: 100%; touch-action: none; cursor: crosshair; outline-offset: -3px; }
 
+/* What a panel does with a press. The rest of those rules are in src/presses.stet. */
+.lets-presses-through { pointer-events: none; }
+.stops-presses { touch-action: none; }
+
 .notice { position: fixed; top: 45%; width: 100%; text-align: center; }

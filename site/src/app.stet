@@ -3,7 +3,6 @@ import browser
 import shading { vec2 }
 import widgets/dialog
 import ./display
-import ./double_clicks
 import ./hand { Hand }
 import ./island_file
 import ./keeper
@@ -11,8 +10,10 @@ import ./panels/chart { Chart }
 import ./panels/controls { Controls }
 import ./panels/ledger { Ledger }
 import ./panels/slice { Slice }
+import ./presses
 import ./session
 import ./undo { Undo }
+import ./viewer
 
 // None of these can be undone, so each needs a yes.
 claim before session.empty_the_sea() { dialog.confirm returned true }
@@ -40,8 +41,8 @@ claim never uses keeper.give_up_the_old_island except [session.empty_the_sea, se
 claim never uses Storage.set_file except [keeper.store]
 
 // Nor does any press go around the check that there's a sea to be seen.
-claim never uses Hand.press except [session.press]
-claim never uses Undo.note_press except [session.press]
+claim never uses Hand.press except [presses.press]
+claim never uses Undo.note_press except [presses.press]
 
 view Page() {
   // The browser's menu may swallow a release. It can open over a panel, and its event's id needn't
@@ -49,7 +50,7 @@ view Page() {
   <main
     class="dark"
     on.contextmenu={
-      if event.touch { event.prevent_default() } else { session.release_mice_and_pens() }
+      if event.touch { event.prevent_default() } else { viewer.release_mice_and_pens() }
     }
   >
     <canvas
@@ -58,22 +59,18 @@ view Page() {
       aria-label="A shallow sea, seen from above. Hold the pointer or Space down to feed a vent. The arrow keys choose where."
       on.mount={display.draw_sea_on(element)}
       tabindex="0"
-      on.keydown.space={if not event.repeat { session.press_by_key(event) }}
-      on.keydown.left={session.point_by_key(vec2(-1, 0))}
-      on.keydown.right={session.point_by_key(vec2(1, 0))}
-      on.keydown.up={session.point_by_key(vec2(0, -1))}
-      on.keydown.down={session.point_by_key(vec2(0, 1))}
-      on.keyup={if event.key == " " { session.release(:keyboard) }}
-      on.blur={session.release_all()}
-      on.pointerdown={
-        if double_clicks.is_stray(event) { return }
-        session.point(event)
-        if event.button == 0 { session.press(session.holder_of(event)) }
-      }
-      on.pointermove={session.point(event)}
-      on.pointerleave={session.stop_pointing()}
-      on.pointerup={session.release(session.holder_of(event))}
-      on.pointercancel={session.release(session.holder_of(event))}
+      on.keydown.space={presses.press_by_space(event)}
+      on.keydown.left={viewer.point_by_key(vec2(-1, 0))}
+      on.keydown.right={viewer.point_by_key(vec2(1, 0))}
+      on.keydown.up={viewer.point_by_key(vec2(0, -1))}
+      on.keydown.down={viewer.point_by_key(vec2(0, 1))}
+      on.keyup={if event.key == " " { viewer.release(:keyboard) }}
+      on.blur={viewer.release_all()}
+      on.pointerdown={presses.press_by_pointer(event)}
+      on.pointermove={viewer.point(event)}
+      on.pointerleave={viewer.stop_pointing()}
+      on.pointerup={viewer.release(viewer.holder_of(event))}
+      on.pointercancel={viewer.release(viewer.holder_of(event))}
     ></canvas>
     if display.gpu_state == :missing {
       <p class="notice" role="alert">"This page needs WebGPU."</p>

@@ -159,7 +159,13 @@ pub fn World.draw_section(self, canvas: HTMLCanvasElement, surveyed: Survey) {
   @section.draw(canvas, surveyed.samples, F32(@time))
 }
 
-pub fn World.draw(self, canvas: HTMLCanvasElement, surveyed: Survey, shows_heat: Bool, aim: Vec2?) {
+pub fn World.draw(
+  self,
+  canvas: HTMLCanvasElement,
+  surveyed: Survey,
+  shows_heat: Bool,
+  ring: Vec2?,
+) {
   var frame = Frame(canvas)
   view = camera(F32(frame.width) / F32(frame.height))
   sky = Sky(F32(@time), @gloom)
@@ -178,7 +184,7 @@ pub fn World.draw(self, canvas: HTMLCanvasElement, surveyed: Survey, shows_heat:
       @plume.draw(edit pass, sky)
     }
 
-    if aim is some(at) { sight.draw(edit pass, at) }
+    if ring is some(at) { sight.draw(edit pass, at) }
   })
 
   halo = bloom.halo(edit frame, scene)

@@ -2,14 +2,15 @@
 import icons { Icon }
 import widgets/dialog
 import widgets/tooltips
-import ../double_clicks
 import ../figures
 import ../keeper
+import ../presses
 import ../rules/column { meter }
 import ../rules/terrain { Tally }
 import ../session
 import ../switches
 import ../vent { Input }
+import ../viewer
 
 pub view Controls() {
   <div class="controls" role="group" aria-label="Controls">
@@ -41,7 +42,7 @@ pub view Controls() {
       class="icon"
       aria-label="Take back the eruption"
       data-tip="Take back the eruption"
-      disabled={session.year_to_go_back_to is none}
+      disabled={viewer.year_to_go_back_to is none}
       on.click={await ask_to_take_back()}
     >
       <Icon name={icons.skip_back}/>
@@ -56,37 +57,32 @@ pub view Controls() {
     </button>
   </div>
   if keeper.notice is some(notice) {
-    // Like the cross-section, it stops a press, and leaves the focus where it is.
-    <p class="hint trouble" role="alert" on.mousedown={event.prevent_default()}>{notice}</p>
+    <p class="hint trouble stops-presses" role="alert">{notice}</p>
   } else if switches.is_paused {
-    <p class="hint">"The years are paused. Hold to erupt, or turn off Pause."</p>
+    <p class="hint lets-presses-through">
+      "The years are paused. Hold to erupt, or turn off Pause."
+    </p>
   } else {
-    <p class="hint">{hint(session.input, figures.tally)}</p>
+    <p class="hint lets-presses-through">{hint(viewer.input, figures.tally)}</p>
   }
   <tooltips.Tooltips/>
   <dialog.ConfirmDialog/>
 }
 
-// A Space that's still down from feeding the vent repeats here, and mustn't count as a click.
 view Toggle(label: Str, icon: icons.Drawing, is_on: Bool, on.toggle) {
-  // A press's click comes when it's let go, which may be much later. A key's has a count of 0.
-  var is_press_stray = false
-
-  <button
+  <presses.Switch
     class="icon"
     aria-label={label}
     data-tip={label}
     aria-pressed={is_on}
-    on.pointerdown={@is_press_stray = double_clicks.is_stray(event)}
-    on.click={if event.click_count == 0 or not @is_press_stray { on.toggle() }}
-    on.keydown.space={if event.repeat { event.prevent_default() }}
+    on.switch={on.toggle()}
   >
     <Icon name={icon}/>
-  </button>
+  </presses.Switch>
 }
 
 fn ask_to_take_back() {
-  year = session.year_to_go_back_to else return
+  year = viewer.year_to_go_back_to else return
   detail = "The island will go back to the year {year}."
   if await dialog.confirm("Take back the last eruption?", detail: detail, accept: "Take it back") {
     session.take_back_the_eruption()

@@ -1,4 +1,4 @@
-header { position: fixed; top: var(--edge); left: var(--edge); pointer-events: none; text-shadow: 0 1px 6px #00142a; }
+header { position: fixed; top: var(--edge); left: var(--edge); text-shadow: 0 1px 6px #00142a; }
 h1 { margin: 0; font: italic 400 1.65rem/1.15 var(--font-heading); }
 .date { display: flex; gap: 0.75rem; margin: 0.4rem 0 0.6rem; font-variant-numeric: tabular-nums; }
 .date b { font-weight: 600; }

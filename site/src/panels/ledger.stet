@@ -6,7 +6,7 @@ pub view Ledger() {
   tally = figures.tally
   volumes = units.volumes(tally)
 
-  <header>
+  <header class="lets-presses-through">
     <h1>"An Island for a While"</h1>
     <p class="date"><b>"Year {figures.today.year}"</b><span>{units.area(tally.land)}</span></p>
     <div class="shares" aria-hidden="true">

@@ -3,8 +3,7 @@ import browser
 import ../display
 
 pub view Slice() {
-  // A press here mustn't take the focus from the sea, since that would end any press that's on it.
-  <figure on.mousedown={event.prevent_default()}>
+  <figure class="stops-presses">
     <canvas
       id="section"
       role="img"
