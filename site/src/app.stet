@@ -73,7 +73,7 @@ view Page() {
       on.pointercancel={viewer.release(viewer.holder_of(event))}
     ></canvas>
     if display.gpu_state == :missing {
-      <p class="notice" role="alert">"This page needs WebGPU."</p>
+      <p class="no-gpu" role="alert">"This page needs WebGPU."</p>
     } else {
       <Ledger/>
       <Controls/>

@@ -214,9 +214,9 @@ test "a press goes through the title, the figures and the hint, but not the cros
     (".ledger", erupted_per_tap),
     (".hint", erupted_per_tap),
     ("figure", 0),
-    (".trouble", 0),
+    (".notice", 0),
   ] {
-    if panel == ".trouble" { bring_up_a_notice(tab) }
+    if panel == ".notice" { bring_up_a_notice(tab) }
     for device in Device.all {
       for spot in spots_on(tab, panel) {
         before = erupted(tab)
@@ -234,7 +234,7 @@ test "a press on the cross-section or a notice doesn't end one that's feeding th
   set_time_limit(20m)
   tab = visit_empty_sea()
   bring_up_a_notice(tab)
-  for panel in ["figure", ".trouble"] {
+  for panel in ["figure", ".notice"] {
     for device in Device.all {
       for is_by_space in [false, true] {
         before = erupted(tab)
@@ -296,9 +296,9 @@ test "Space erupts just where the ring is in view, which it is through the title
     ("figure", 0),
     (".corner", 0),
     ("[aria-label=Pause]", 0),
-    (".trouble", 0),
+    (".notice", 0),
   ] {
-    if panel == ".trouble" { bring_up_a_notice(tab) }
+    if panel == ".notice" { bring_up_a_notice(tab) }
     before = erupted(tab)
     aim_at(tab, middle_of(tab, css(panel)))
     tab.press("space")

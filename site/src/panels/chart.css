@@ -40,7 +40,3 @@ line { stroke: #6b5b4424; }
 @media (max-width: 560px) {
   .atlas { grid-template: auto 12rem / 1fr; }
 }
-
-@media (max-width: 560px) and (max-height: 480px) {
-  .corner .caption { font-size: 0.7rem; }
-}

@@ -57,7 +57,7 @@ pub view Controls() {
     </button>
   </div>
   if keeper.notice is some(notice) {
-    <p class="hint trouble stops-presses" role="alert">{notice}</p>
+    <p class="hint notice stops-presses" role="alert">{notice}</p>
   } else if switches.is_paused {
     <p class="hint lets-presses-through">
       "The years are paused. Hold to erupt, or turn off Pause."

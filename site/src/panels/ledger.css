@@ -7,18 +7,10 @@ h1 { margin: 0; font: italic 400 1.65rem/1.15 var(--font-heading); }
 .ash { --swatch: #d9c09a; }
 .shares { display: flex; width: 11.5rem; height: 5px; border-radius: 3px; overflow: hidden; background: #fff2; }
 .shares i { background: var(--swatch); }
-dl { display: grid; grid-template-columns: auto 1fr; gap: 0; width: 11.5rem; margin: 0.5rem 0 0; font-size: 0.78rem; }
+dl { display: grid; grid-template-columns: auto 1fr; gap: 0; width: 11.5rem; margin: 0.5rem 0 0; font-size: 0.78rem; --swatch-gap: 7px; }
 dt, dd { margin: 0; color: #d5e3ec; font: inherit; font-variant-numeric: tabular-nums; }
 dd { text-align: right; }
-dt::before { content: ""; display: inline-block; width: 7px; height: 7px; margin-right: 7px; border-radius: 50%; background: var(--swatch); }
 
 @media (max-width: 560px) {
   h1 { font-size: 1.25rem; }
-}
-
-@media (max-width: 560px) and (max-height: 480px) {
-  h1 { font-size: 1.05rem; }
-  .date { margin: 0.2rem 0 0.3rem; font-size: 0.8rem; }
-  .shares, dl { width: 9.5rem; }
-  dl { margin-top: 0.3rem; font-size: 0.7rem; line-height: 1.3; }
 }

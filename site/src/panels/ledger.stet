@@ -15,13 +15,13 @@ pub view Ledger() {
       <i class="ash" style.flex-grow="{tally.ash}"></i>
     </div>
     <dl class="ledger">
-      <dt class="lava">"Lava"</dt>
+      <dt class="swatch lava">"Lava"</dt>
       <dd>"{volumes.lava.with_commas()} m³"</dd>
-      <dt class="rock">"Rock"</dt>
+      <dt class="swatch rock">"Rock"</dt>
       <dd>"{volumes.rock.with_commas()} m³"</dd>
-      <dt class="ash">"Ash"</dt>
+      <dt class="swatch ash">"Ash"</dt>
       <dd>"{volumes.ash.with_commas()} m³"</dd>
-      <dt>"Erupted"</dt>
+      <dt class="swatch">"Erupted"</dt>
       <dd>"{units.cubic_meters(figures.erupted).with_commas()} m³"</dd>
     </dl>
   </header>

@@ -12,10 +12,10 @@ pub view Slice() {
     ></canvas>
     <figcaption>
       <i>"Under the dotted line"</i>
-      <span class="lava">"lava"</span>
-      <span class="rock">"rock"</span>
-      <span class="loose">"loose ash"</span>
-      <span class="buried">"buried ash"</span>
+      <span class="swatch lava">"lava"</span>
+      <span class="swatch rock">"rock"</span>
+      <span class="swatch loose">"loose ash"</span>
+      <span class="swatch buried">"buried ash"</span>
     </figcaption>
   </figure>
 }
