@@ -1,9 +1,12 @@
 // The chart of each century's coast.
-import test_tabs { BrowserTab, css }
-import ./support/hands { put_down }
+import test_tabs { BrowserTab, css, wait }
+import ../known { green_island_erupted }
+import ./support/hands { press, put_down }
 import ./support/pixels { watch }
-import ./support/shown { hectares }
-import ./support/steps { visit_empty_sea, visit_green_island }
+import ./support/shown { erupted, hectares }
+import ./support/steps {
+  charted, empty, run_to, toggle, visit, visit_empty_sea, visit_green_island,
+}
 
 with test_tabs
 
@@ -53,4 +56,19 @@ test "the chart outlines the latest centuries that had land, and always opens on
   tab.click("Close")
   tab.click("Open the chart")
   expect chosen(tab) == ["Today"]
+}
+
+test "the example in README.md goes as it says" {
+  set_time_limit(20m)
+  tab = visit()
+  empty(tab)
+  wait(each(1s, 4s))
+  press(tab, held: 20s)
+  toggle(tab, "Hurry the years")
+  run_to(tab, 300)
+  toggle(tab, "Pause")
+  expect erupted(tab) == green_island_erupted
+  areas = charted(tab).map(text => hectares(text))
+  expect areas.size == 3
+  for k, about in [12.0, 10.0, 8.0] { expect (areas[k] - about).abs() < 1.0 }
 }
