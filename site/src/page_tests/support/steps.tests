@@ -1,5 +1,8 @@
 // What a page test can do to the page. Pointing and pressing are in hands.tests.
 import test_tabs { BrowserTab, TestFile, becomes_true, css, open_blank_tab, role, wait }
+
+// The tests reach the page only through a tab, so this tells `stet test` that they cover it.
+import ../../app
 import ../../island_file { built, file_of }
 import ../../known { green_island_erupted }
 import ../../vent { Input }
